@@ -1,0 +1,105 @@
+// A battery with two stores of charge. Only the ready store feeds the toy and sets the voltage. The
+// reserve seeps into it slowly, which is why a flat battery seems to recover when it rests.
+import ./units { Microvolts, Picocoulombs }
+
+// The largest is a set of good AA cells.
+pub type MicroampHours = Int where 1 <= it <= 3_000_000
+pub type Ohms = Int where 1 <= it <= 1000
+
+// How full a store is, in millionths.
+pub const full = 1_000_000
+pub type Fill = Int where 0 <= it <= full
+
+const picocoulombs_per_microamp_hour = 3_600_000_000
+
+// In a rested battery, one part in this many is ready.
+const parts = 4
+
+// What each microamp-hour of capacity adds to one millionth of the ready store.
+const ready_grain = picocoulombs_per_microamp_hour / parts / full
+
+// The time constant of recovery, which is about two seconds.
+const recovery_steps = 4096
+
+// A flat battery's resistance is this many times a fresh one's.
+const flat_resistance_factor = 50
+
+pub data Condition { capacity: MicroampHours, fill: Fill, fresh_resistance: Ohms }
+
+pub type Battery {
+  capacity: MicroampHours,
+  fresh_resistance: Ohms,
+  pub readonly ready: Picocoulombs,
+  reserve: Picocoulombs,
+}
+  claim @ready + @reserve <= @capacity * picocoulombs_per_microamp_hour
+  // The ready store is never fuller than the reserve, so resting can only raise the voltage.
+  claim @ready * parts <= @ready + @reserve
+
+// Returns a rested battery.
+pub fn Battery.new(condition: Condition) -> Battery {
+  claim result.charge() == condition.capacity * condition.fill * 3600
+
+  ready = condition.capacity * ready_grain * condition.fill
+  Battery {
+    capacity: condition.capacity,
+    fresh_resistance: condition.fresh_resistance,
+    ready,
+    reserve: ready * (parts - 1),
+  }
+}
+
+pub fn Battery.charge(self) -> Picocoulombs { @ready + @reserve }
+
+// The voltage with nothing connected.
+pub fn Battery.voltage(self) -> Microvolts { voltage_at(fill_of(@ready, @capacity)) }
+
+// The voltage that it would come back to after a long rest.
+pub fn Battery.rested_voltage(self) -> Microvolts {
+  claim result >= @voltage()
+
+  voltage_at(fill_of(@charge() / parts, @capacity))
+}
+
+// The internal resistance, which climbs with the cube of how empty the ready store is.
+pub fn Battery.milliohms(self) -> Int {
+  claim 1000 * @fresh_resistance <= result <= 1000 * @fresh_resistance * flat_resistance_factor
+
+  empty = full - fill_of(@ready, @capacity)
+  wear = empty * empty * empty / (full * full)
+  @fresh_resistance * (1000 + (flat_resistance_factor - 1) * wear / 1000)
+}
+
+// Lets one step's worth of the reserve seep into the ready store.
+pub fn Battery.seep(edit self) {
+  claim @charge() == (old self).charge()
+  claim @rested_voltage() == (old self).rested_voltage()
+
+  // Rounding up makes the stores come level in the end, so nothing waits for them forever.
+  flow = (@charge() / parts - @ready).ceil_div(recovery_steps)
+  @reserve -= flow
+  @ready += flow
+}
+
+// Takes out the charge that's wanted, or all that's ready if that's less, and returns the amount.
+pub fn Battery.give(edit self, wanted: Picocoulombs) -> Picocoulombs {
+  claim result == min(wanted, old @ready)
+  claim @charge() == (old self).charge() - result
+  claim @rested_voltage() <= (old self).rested_voltage()
+
+  given = min(wanted, @ready)
+  @ready -= given
+  given
+}
+
+fn fill_of(ready: Picocoulombs, capacity: MicroampHours) -> Fill {
+  ready / (capacity * ready_grain)
+}
+
+// The discharge curve is three straight lines: a long slope, a knee and a final plunge.
+fn voltage_at(fill: Fill) -> Microvolts {
+  slope = 3_500_000 + fill
+  knee = 2_200_000 + 4 * fill
+  plunge = 48 * fill
+  min(slope, min(knee, plunge))
+}
