@@ -1,0 +1,75 @@
+// The battery, the storage capacitor that it fills, and the bill for all that's drawn from them.
+import ./battery { Battery }
+import ./units { Microvolts, Picocoulombs, full_voltage, step_micros }
+
+// The smallest capacitor can carry everything in the toy for one step.
+pub type Microfarads = Int where 47 <= it <= 1_000_000
+
+// No part of the toy draws more than an amp.
+pub type Microamps = Int where 0 <= it <= 1_000_000
+
+pub type Part = chip | speaker | lamps | motor
+
+pub type Supply {
+  microfarads: Microfarads,
+  pub readonly initial: Picocoulombs,
+  pub readonly battery: Battery,
+  pub readonly capacitor: Picocoulombs = 0,
+  bills: [Picocoulombs; 4] = [0; 4],
+}
+  // Every picocoulomb is accounted for.
+  claim @battery.charge() + @capacitor + @bills.sum() == @initial
+  claim @capacitor <= full_voltage * @microfarads
+
+// Returns the supply at the moment the battery is put in, when the capacitor is still empty.
+pub fn Supply.new(battery: Battery, microfarads: Microfarads) -> Supply {
+  claim result.initial == battery.charge()
+  claim every part: Part { result.drawn_by(part) == 0 }
+
+  Supply { microfarads, initial: battery.charge(), battery }
+}
+
+// The charge that hasn't been drawn yet.
+pub spec fn Supply.stored(self) -> Int { @battery.charge() + @capacitor }
+
+pub fn Supply.drawn_by(self, part: Part) -> Picocoulombs { @bills[Int(part)] }
+
+// The voltage that the toy sees.
+pub fn Supply.voltage(self) -> Microvolts { @capacitor / @microfarads }
+
+// The toy will never see more than this, however long it rests.
+pub fn Supply.best_voltage(self) -> Microvolts { max(@voltage(), @battery.rested_voltage()) }
+
+// Lets the battery recover, and fill the capacitor through its own resistance, for one step.
+pub fn Supply.recharge(edit self) {
+  claim @stored() == (old self).stored()
+  claim @bills == old @bills and @initial == old @initial
+  claim @best_voltage() <= (old self).best_voltage()
+
+  @battery.seep()
+
+  // Nothing flows back into the battery.
+  shortfall = max(@battery.voltage() * @microfarads - @capacitor, 0)
+  time_constant_micros = @battery.milliohms() * @microfarads / 1000
+
+  // This is a backward Euler step, so it can't overshoot however short the time constant is. It
+  // rounds up so that the capacitor reaches the battery's voltage in the end.
+  flow = (shortfall * step_micros).ceil_div(time_constant_micros + step_micros)
+  @capacitor += @battery.give(flow)
+}
+
+// Draws a part's current from the capacitor for one step, and puts it on that part's bill.
+pub fn Supply.draw(edit self, part: Part, current: Microamps) {
+  spec due = min(current * step_micros, old @capacitor)
+  claim @stored() == (old self).stored() - due
+  claim every other: Part {
+    @drawn_by(other) == (old self).drawn_by(other) + if other == part { due } else { 0 }
+  }
+
+  claim @initial == old @initial
+  claim @best_voltage() <= (old self).best_voltage()
+
+  charge = min(current * step_micros, @capacitor)
+  @capacitor -= charge
+  @bills[Int(part)] += charge
+}
