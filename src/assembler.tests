@@ -1,0 +1,72 @@
+const every_command = """
+  ; A comment.
+  voice saw
+  fade off
+  label top   ; Another.
+    volume 9
+    lamps 2
+    motor on
+    play - -:2
+    tempo 60
+    play -
+    jump end
+    sleep
+    jump top
+  label end
+  """
+
+test "each command makes its instruction, and the tune ends by going to sleep" {
+  expect assemble(every_command).instructions == [
+    :voice(:saw),
+    :fade(:off),
+    :volume(9),
+    :lamps(2),
+    :motor(true),
+    :rest(18_000),
+    :rest(36_000),
+    :rest(36_000),
+    :jump(11),
+    :sleep,
+    :jump(2),
+    :sleep,
+  ]
+}
+
+test "an empty tune just sleeps" { expect assemble("").instructions == [:sleep] }
+
+test "a file from Windows reads the same" {
+  expect assemble("\u{FEFF}" + every_command.replace("\n", "\r\n")) == assemble(every_command)
+}
+
+fn complaint(source: Str) -> Text {
+  _ = assemble(source) catch mistake { return "{mistake}" }
+  "none"
+}
+
+test "a mistake gives its line, its text and what's wrong" {
+  expect complaint("\nsing C4") == "line 2: 'sing C4' isn't a command"
+  expect complaint("jump a\nplay C4") == "line 1: 'a' doesn't name any place in the tune"
+  expect complaint("label a\nlabel a") == "line 2: 'a' already names another place"
+  expect assemble("play C4 H4") fails Mistake { text: "H4", problem: :bad_sound, .. }
+  expect assemble("play") fails Mistake { problem: :no_notes, .. }
+  expect assemble(each("tempo 0", "tempo 1001", "tempo")) fails Mistake { problem: :bad_tempo, .. }
+  expect assemble("voice oboe") fails Mistake { problem: :bad_voice, .. }
+  expect assemble("fade slow fast") fails Mistake { problem: :bad_fade, .. }
+  expect assemble("volume 16") fails Mistake { problem: :bad_volume, .. }
+  expect assemble("lamps 4") fails Mistake { problem: :bad_lamps, .. }
+  expect assemble("motor 1") fails Mistake { problem: :bad_motor, .. }
+  expect assemble(each("label", "jump a b")) fails Mistake { problem: :bad_name, .. }
+  expect assemble("sleep 2") fails Mistake { problem: :unknown_command, .. }
+}
+
+test "a tune can fill the ROM, and no more" {
+  longest = "play" + " -".repeat(65_535) + "\nlabel end\n"
+  expect assemble(longest).instructions.size == 65_536
+  expect assemble(longest + "jump end") fails Mistake { line_number: 3, problem: :too_long, .. }
+}
+
+test "a damaged tune is assembled or refused, and never panics" (position: u16, byte: u8) {
+  var source = concat([every_command, "\nplay C#4>Bb5:0.25"])
+  source[Int(position) % source.size] = byte
+  _ = complaint(source.utf8_lossy())
+}
