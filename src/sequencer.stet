@@ -1,0 +1,85 @@
+// The chip that plays the tune. It knows nothing of seconds, and counts only its own clock's ticks.
+import ./clock { StepTicks, max_ticks_per_step }
+import ./tune { Fade, Instruction, LampCount, Note, Pitch, Tune, Voice, Volume, max_volume }
+
+pub const full_level = 1 << 16
+pub type Level = Int where 0 <= it <= full_level
+
+// What an instruction takes if it has no length of its own.
+const fetch_ticks = max_ticks_per_step
+
+pub type Sequencer {
+  pub readonly is_asleep: Bool = false,
+  pub readonly next_address: u16 = 0,
+  ticks_left: Int = fetch_ticks,
+  slide: Note? = none,
+  envelope: Level = 0,
+  fade: Fade = :slow,
+  volume: Volume = max_volume,
+  pub readonly voice: Voice = :square,
+  pub readonly pitch: Pitch = 0,
+  pub readonly lamps: LampCount = 0,
+  pub readonly is_motor_on: Bool = false,
+}
+
+// Returns the chip as a reset leaves it, about to play from the top.
+pub fn Sequencer.new() -> Sequencer { Sequencer {} }
+
+// How hard the speaker is driven.
+pub fn Sequencer.loudness(self) -> Level { @envelope * @volume / max_volume }
+
+pub fn Sequencer.run(edit self, ticks: StepTicks, tune: Tune) {
+  if @is_asleep { return }
+
+  @envelope = faded(@envelope, @fade, ticks)
+  @ticks_left -= ticks
+  if @ticks_left <= 0 {
+    instruction = tune.at(@next_address)
+    @next_address +%= 1
+    @execute(instruction)
+
+    // The ticks that were left over count toward this instruction, so the tempo doesn't drift.
+    @ticks_left += length_of(instruction)
+  }
+
+  if @slide is some(note) {
+    @pitch = note.to + (note.from - note.to) * @ticks_left / note.length
+  }
+}
+
+// A note rings on until the next note or rest, so that switching a lamp doesn't make a gap.
+fn Sequencer.execute(edit self, instruction: Instruction) {
+  @slide = none
+  match instruction {
+    :note(note) => {
+      @envelope = full_level
+      @pitch = note.from
+      if note.to != note.from { @slide = note }
+    }
+    :rest(_) => @envelope = 0
+    :voice(voice) => @voice = voice
+    :fade(fade) => @fade = fade
+    :volume(volume) => @volume = volume
+    :lamps(count) => @lamps = count
+    :motor(is_on) => @is_motor_on = is_on
+    :jump(address) => @next_address = address
+    :sleep => self = Sequencer { is_asleep: true, next_address: @next_address }
+  }
+}
+
+fn length_of(instruction: Instruction) -> Int {
+  match instruction {
+    :note(note) => note.length
+    :rest(length) => length
+    :voice(_) | :fade(_) | :volume(_) | :lamps(_) | :motor(_) | :jump(_) | :sleep => fetch_ticks
+  }
+}
+
+// The time constants are in ticks, so notes ring for longer as the clock slows.
+fn faded(envelope: Level, fade: Fade, ticks: StepTicks) -> Level {
+  match fade {
+    :off => envelope
+    :slow => envelope - (envelope * ticks).ceil_div(1 << 14)
+    :fast => envelope - (envelope * ticks).ceil_div(1 << 12)
+  }
+}
