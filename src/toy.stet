@@ -1,0 +1,82 @@
+// The whole circuit. Voltage sets the clock, the clock drives the sequencer, the sequencer switches
+// the loads, and the loads pull the voltage down.
+import ./clock { Oscillator, Rate, nominal_rate }
+import ./motor { Motor }
+import ./sequencer { Level, Sequencer, full_level }
+import ./supervisor { Thresholds }
+import ./supply { Microamps, Supply }
+import ./tune { LampCount, Tune }
+import ./units { Microvolts }
+
+const sleeping_microamps = 50
+const chip_ohms = 1500
+const speaker_ohms = 100
+const lamp_ohms = 400
+
+pub type Toy {
+  pub readonly tune: Tune,
+  pub readonly thresholds: Thresholds,
+  pub readonly supply: Supply,
+  pub readonly oscillator: Oscillator = Oscillator(),
+  pub readonly sequencer: Sequencer = Sequencer(),
+  pub readonly motor: Motor = Motor(),
+  pub readonly is_on: Bool = false,
+  // The voltage and the clock's rate during the latest step.
+  pub readonly voltage: Microvolts = 0,
+  pub readonly rate: Rate = 0,
+}
+  // A toy that's off is silent and dark, and has lost its place in the tune.
+  claim if not @is_on { @rate == 0 and @sequencer == Sequencer() }
+  claim if @is_on { @voltage >= @thresholds.low }
+
+pub fn Toy.new(take tune: Tune, thresholds: Thresholds, supply: Supply) -> Toy {
+  claim not result.is_on
+
+  Toy { tune, thresholds, supply }
+}
+
+// Whether it's off, and no amount of rest would start it again.
+pub fn Toy.is_dead(self) -> Bool { not @is_on and @supply.best_voltage() < @thresholds.high }
+
+pub fn Toy.step(edit self) {
+  claim @is_on == (@voltage >= if old @is_on { @thresholds.low } else { @thresholds.high })
+  claim if not @is_on { @voltage == @supply.voltage() }
+  claim @supply.voltage() <= @voltage <= (old @supply).best_voltage()
+  claim if (old self).is_dead() { @is_dead() }
+
+  // Resting neither makes charge nor loses it, and running always costs some.
+  claim @supply.stored() <= (old @supply).stored()
+  claim (@supply.stored() == (old @supply).stored()) == not @is_on
+
+  claim @tune == old @tune and @thresholds == old @thresholds
+  claim @supply.initial == (old @supply).initial
+
+  @supply.recharge()
+  @voltage = @supply.voltage()
+  @is_on = @thresholds.allow_power(@is_on, @voltage)
+  if not @is_on {
+    @rate = 0
+    @sequencer = Sequencer()
+    _ = @motor.run(0)
+    return
+  }
+
+  @rate = clock.rate_at(@voltage)
+  @sequencer.run(@oscillator.run(@rate), @tune)
+
+  @supply.draw(:chip, chip_current(@voltage, if @sequencer.is_asleep { 0 } else { @rate }))
+  @supply.draw(:speaker, speaker_current(@voltage, @sequencer.loudness()))
+  @supply.draw(:lamps, lamp_current(@voltage, @sequencer.lamps))
+  @supply.draw(:motor, @motor.run(if @sequencer.is_motor_on { @voltage } else { 0 }))
+}
+
+// Like any CMOS logic, the chip draws more the faster it switches.
+fn chip_current(voltage: Microvolts, rate: Rate) -> Microamps {
+  sleeping_microamps + voltage * rate / (nominal_rate * chip_ohms)
+}
+
+fn speaker_current(voltage: Microvolts, loudness: Level) -> Microamps {
+  voltage * loudness / (full_level * speaker_ohms)
+}
+
+fn lamp_current(voltage: Microvolts, lit: LampCount) -> Microamps { voltage * lit / lamp_ohms }

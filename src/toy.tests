@@ -1,0 +1,73 @@
+import ./battery { Battery, Condition }
+import ./samples { greedy_tune, strong, toy_with, weak }
+import ./supply { Microfarads, Part }
+
+// Returns each part's average current over a second, to the nearest milliamp.
+fn milliamps(source: Str) -> List<Int> {
+  var toy = toy_with(source, strong)
+  for _ in 0..2000 { toy.step() }
+  Part.all.map(part => (toy.supply.drawn_by(part) + 500_000_000) / 1_000_000_000)
+}
+
+test "each action draws its own current" {
+  expect milliamps("sleep") == [0, 0, 0, 0]
+  expect milliamps("play -:9") == [3, 0, 0, 0]
+  expect milliamps("fade off\nplay A4:9") == [3, 44, 0, 0]
+  expect milliamps("fade off\nvolume 5\nplay A4:9") == [3, 15, 0, 0]
+  expect milliamps("lamps 2\nplay -:9") == [3, 0, 22, 0]
+  expect milliamps("motor on\nplay -:9") == [3, 0, 0, 49]
+}
+
+test "a load slows the tune" {
+  steps = ["play -:2", "lamps 3\nplay -:2", "lamps 3\nmotor on\nplay -:2"].map(source => {
+    var toy = toy_with(source, Condition { ..strong, fresh_resistance: 40 }), count = 0
+    while not toy.sequencer.is_asleep {
+      toy.step()
+      count += 1
+    }
+
+    count
+  })
+
+  expect 2000 < steps[0] < steps[1] < steps[2]
+}
+
+test "a weak toy restarts from the top again and again, and then stays dead" {
+  var toy = toy_with(greedy_tune, weak), starts = 0
+  while not toy.is_dead() {
+    was_on = toy.is_on
+    toy.step()
+    if toy.is_on and not was_on {
+      starts += 1
+      expect toy.voltage >= 2_400_000 and toy.sequencer.next_address <= 1
+    }
+
+    if was_on and not toy.is_on { expect toy.voltage < 1_600_000 }
+  }
+
+  expect starts > 10
+  for _ in 0..60 * 2000 {
+    toy.step()
+    expect not toy.is_on
+  }
+}
+
+test "the smallest capacitor can carry the heaviest load for a step" {
+  voltage = 4_500_000
+  var motor = Motor()
+  heaviest = chip_current(voltage, nominal_rate)
+    + speaker_current(voltage, full_level)
+    + lamp_current(voltage, 3)
+    + motor.run(voltage)
+  expect heaviest * units.step_micros < voltage * 47
+}
+
+test "any toy runs without a panic" (
+  tune: Tune,
+  thresholds: Thresholds,
+  condition: Condition,
+  microfarads: Microfarads,
+) {
+  var toy = Toy(tune, thresholds, Supply(Battery(condition), microfarads))
+  for _ in 0..500 { toy.step() }
+}
