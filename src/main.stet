@@ -4,6 +4,7 @@ import system
 import ./assembler
 import ./battery { Battery, Condition }
 import ./playback { Playback }
+import ./recording
 import ./report
 import ./supervisor { Thresholds }
 import ./supply { Supply }
@@ -14,6 +15,7 @@ import ./units { steps_per_second }
 // Plays a tune on a toy whose battery is dying, and prints a log of its resets.
 data Options {
   tune: cli.File,                        // the tune program
+  out: cli.File?,                        // save the sound in this WAV file
   capacity: MilliampHours = 0.5,         // the battery's size; a real button cell's is 150
   charge: Percent = 100,                 // how full the battery is
   resistance: battery.Ohms = 8,          // its resistance when full, which grows as it empties
@@ -25,6 +27,7 @@ data Options {
 
 Options is cli.Cli {
   tune as "TUNE",
+  out as "-o --out FILE",
   capacity as "--capacity MAH",
   charge as "--charge PERCENT",
   resistance as "--resistance OHMS",
@@ -50,23 +53,56 @@ fn Options.playback(self, take tune: Tune) -> Playback {
   thresholds = Thresholds { low: @reset_below.units * 1000, high: @restart_at.units * 1000 }
   Playback {
     toy: Toy(tune, thresholds, Supply(Battery(condition), @capacitor)),
-    max_steps: @length.map(length => length.units * steps_per_second / 1000) else Int.max_value(),
+    max_steps: @max_steps(),
   }
 }
 
-fn complain(exit_code: u8, message: Str) -> u8 {
-  io.report(exit_code, "droop: {system.unquoted_line(message)}")
+fn Options.max_steps(self) -> Int {
+  wanted = @length.map(length => length.units * steps_per_second / 1000) else Int.max_value()
+  if @out is none { wanted } else { min(wanted, recording.max_steps) }
 }
 
 fn main() -> u8 {
   options = cli.read<Options>("droop") catch e { return cli.report(e) }
-  source = io.read_text(options.tune.path()) catch e { return complain(2, "{e}") }
-  tune = assembler.assemble(source) catch e { return complain(1, "{options.tune.text()}, {e}") }
-
-  playback = options.playback(tune)
-  io.with_stdout(print => { _ = report.write(playback, text => print(text)) }) catch e {
-    return complain(3, "the log is incomplete: {e}")
+  run(options.tune.path(), options.out?.path(), options) catch e {
+    return match e {
+      assembler.Mistake(mistake) => complain(1, "{options.tune.text()}, {mistake}")
+      Failure(:bad_input(message)) => complain(2, message)
+      Failure(:lost_output(message)) => complain(3, message)
+    }
   }
 
   0
+}
+
+type Failure = bad_input(Text) | lost_output(Text)
+
+fn run(tune_file: Path, out: Path?, options: Options) {
+  source = read_tune(tune_file, out) catch io.Error(e) { fail Failure.bad_input("{e}") }
+  playback = options.playback(assembler.assemble(source))
+
+  // The toy runs twice. The first run makes the log, and finds the length for the WAV's header.
+  var steps = 0
+  io.with_stdout(print => { steps = report.write(playback, text => print(text)).steps }) catch e {
+    fail Failure.lost_output("the log is incomplete: {e}")
+  }
+
+  wav_file = out else return
+  io.save_with(wav_file, add => recording.write(playback, steps, add)) catch e {
+    fail Failure.lost_output("the sound wasn't saved: {e}")
+  }
+
+  if steps == recording.max_steps { Log.line("droop: the sound stops where a WAV file is full") }
+}
+
+fn read_tune(tune_file: Path, out: Path?) -> Text {
+  if out is some(wav_file) and io.is_same_file(tune_file, wav_file) {
+    fail Failure.bad_input("--out would overwrite the tune")
+  }
+
+  io.read_text(tune_file)
+}
+
+fn complain(exit_code: u8, message: Str) -> u8 {
+  io.report(exit_code, "droop: {system.unquoted_line(message)}")
 }

@@ -1,5 +1,5 @@
 // These tests run the real main on a simulated machine.
-import server/scenarios { CommandResult, run_command }
+import server/scenarios { CommandResult, read_file, read_file_bytes, run_command }
 import ./samples { greedy_tune }
 
 fn with_tool(scene: fn()) {
@@ -98,4 +98,42 @@ test "a mistake in the command line exits with 2" with scenarios {
       expect run_command(arguments) is CommandResult { exit_code: 2, stdout: "", .. }
     }
   )
+}
+
+test "the WAV file is as long as the log says, and doesn't change the log" with scenarios {
+  with_tool(() => {
+    expect run_command("greedy --length 1.5 -o out.wav") == run_command("greedy --length 1.5")
+    file = read_file_bytes("out.wav") else panic("it was saved")
+    expect file.size == 44 + 144_000
+    expect file[..44] == concat([
+      "RIFF",
+      u32(144_036).le_bytes(),
+      "WAVEfmt ",
+      [16, 0, 0, 0, 1, 0, 1, 0],
+      u32(48_000).le_bytes(),
+      u32(96_000).le_bytes(),
+      [2, 0, 16, 0],
+      "data",
+      u32(144_000).le_bytes(),
+    ])
+    expect file[file.size - 100..].any(byte => byte != 0)
+  })
+}
+
+test "the sound is never saved over the tune" with scenarios {
+  with_tool(() => {
+    expect run_command("beep -o ./beep")
+      == CommandResult { exit_code: 2, stderr: "droop: --out would overwrite the tune\n" }
+    expect read_file("beep") == "play A4:0.2"
+  })
+}
+
+test "sound that can't be saved exits with 3, and leaves the old file" with scenarios {
+  with_tool(() => {
+    scenarios.write_file("out.wav", "old")
+    scenarios.set_disk_fault(:full)
+    result = run_command("beep -o out.wav")
+    expect result.exit_code == 3 and result.stderr.starts_with("droop: the sound wasn't saved")
+    expect read_file("out.wav") == "old"
+  })
 }
