@@ -22,7 +22,7 @@ const ready_grain = picocoulombs_per_microamp_hour / parts / full
 const recovery_steps = 4096
 
 // A flat battery's resistance is this many times a fresh one's.
-const flat_resistance_factor = 50
+const flat_resistance_factor = 20
 
 pub data Condition { capacity: MicroampHours, fill: Fill, fresh_resistance: Ohms }
 
@@ -61,12 +61,13 @@ pub fn Battery.rested_voltage(self) -> Microvolts {
   voltage_at(fill_of(@charge() / parts, @capacity))
 }
 
-// The internal resistance, which climbs with the cube of how empty the ready store is.
+// The internal resistance, which climbs with the fourth power of how empty the ready store is.
 pub fn Battery.milliohms(self) -> Int {
   claim 1000 * @fresh_resistance <= result <= 1000 * @fresh_resistance * flat_resistance_factor
 
   empty = full - fill_of(@ready, @capacity)
-  wear = empty * empty * empty / (full * full)
+  squared = empty * empty / full
+  wear = squared * squared / full
   @fresh_resistance * (1000 + (flat_resistance_factor - 1) * wear / 1000)
 }
 
@@ -99,7 +100,7 @@ fn fill_of(ready: Picocoulombs, capacity: MicroampHours) -> Fill {
 // The discharge curve is three straight lines: a long slope, a knee and a final plunge.
 fn voltage_at(fill: Fill) -> Microvolts {
   slope = 3_500_000 + fill
-  knee = 2_200_000 + 4 * fill
-  plunge = 48 * fill
+  knee = 2_900_000 + 3 * fill
+  plunge = 28 * fill
   min(slope, min(knee, plunge))
 }

@@ -9,8 +9,8 @@ test "a milliamp-hour is 3.6 coulombs" {
 
 test "the voltage falls and the resistance climbs as it empties" {
   batteries = [full, full / 2, full / 10, 0].map(fill => one_milliamp_hour(fill))
-  expect batteries.map(battery => battery.voltage()) == [4_500_000, 4_000_000, 2_600_000, 0]
-  expect batteries.map(battery => battery.milliohms()) == [5000, 35_625, 183_605, 250_000]
+  expect batteries.map(battery => battery.voltage()) == [4_500_000, 4_000_000, 2_800_000, 0]
+  expect batteries.map(battery => battery.milliohms()) == [5000, 10_935, 67_325, 100_000]
 }
 
 test "it gives no more than is ready" {

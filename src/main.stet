@@ -16,7 +16,7 @@ import ./units { steps_per_second }
 data Options {
   tune: cli.File,                        // the tune program
   out: cli.File?,                        // save the sound in this WAV file
-  capacity: MilliampHours = 0.5,         // the battery's size; a real button cell's is 150
+  capacity: MilliampHours = 0.7,         // the battery's size; a real button cell's is 150
   charge: Percent = 100,                 // how full the battery is
   resistance: battery.Ohms = 8,          // its resistance when full, which grows as it empties
   capacitor: supply.Microfarads = 2200,  // the storage capacitor; larger stutters more slowly
