@@ -77,7 +77,7 @@ fn Assembler.add_line(edit self, line: Str) {
 }
 
 fn Assembler.emit(edit self, instruction: Instruction, text: Str) {
-  // The last address is kept for the `sleep` that ends every tune.
+  // The last address is kept for the `sleep` that may end the tune.
   if @instructions.size == rom_size - 1 { fail @mistake(text, :too_long) }
   @instructions.push(instruction)
 }
@@ -95,7 +95,10 @@ fn Assembler.finish(take self) -> Tune {
     @instructions[jump.address] = :jump(target)
   }
 
-  @instructions.push(:sleep)
+  // A tune that loops gets no `sleep`, which crossed wires would sooner or later stumble on.
+  can_reach_end = @instructions.last() is not some(:jump(_) | :sleep)
+    or @labels.any((_, address) => address == @here())
+  if can_reach_end { @instructions.push(:sleep) }
   Tune { instructions: @instructions }
 }
 

@@ -70,3 +70,9 @@ test "a damaged tune is assembled or refused, and never panics" (position: u16, 
   source[Int(position) % source.size] = byte
   _ = complaint(source.utf8_lossy())
 }
+
+test "a tune that can't run off its end gets no extra sleep" {
+  expect assemble("label top\njump top").instructions == [:jump(0)]
+  expect assemble("sleep").instructions == [:sleep]
+  expect assemble("sleep\nlabel end").instructions == [:sleep, :sleep]
+}

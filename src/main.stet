@@ -6,6 +6,7 @@ import ./battery { Battery, Condition }
 import ./playback { Playback }
 import ./recording
 import ./report
+import ./rom { Crossing, Rom }
 import ./supervisor { Thresholds }
 import ./supply { Supply }
 import ./toy { Toy }
@@ -22,6 +23,7 @@ data Options {
   capacitor: supply.Microfarads = 2200,  // the storage capacitor; larger stutters more slowly
   reset_below: Volts = 1.6,              // the lower threshold
   restart_at: Volts = 2.4,               // the higher threshold
+  crossings: List<Crossing>,             // swap two address wires, as in 0:3
   length: Seconds?,                      // stop after this long, even if the toy is still going
 } where reset_below < restart_at, "--reset-below has to be less than --restart-at"
 
@@ -34,6 +36,7 @@ Options is cli.Cli {
   capacitor as "--capacitor MICROFARADS",
   reset_below as "--reset-below VOLTS",
   restart_at as "--restart-at VOLTS",
+  crossings as "--cross WIRE:WIRE",
   length as "--length SECONDS"
 }
 
@@ -52,7 +55,7 @@ fn Options.playback(self, take tune: Tune) -> Playback {
 
   thresholds = Thresholds { low: @reset_below.units * 1000, high: @restart_at.units * 1000 }
   Playback {
-    toy: Toy(tune, thresholds, Supply(Battery(condition), @capacitor)),
+    toy: Toy(Rom(tune, @crossings), thresholds, Supply(Battery(condition), @capacitor)),
     max_steps: @max_steps(),
   }
 }

@@ -3,7 +3,13 @@ import server/scenarios { CommandResult, read_file, read_file_bytes, run_command
 import ./samples { greedy_tune }
 
 fn with_tool(scene: fn()) {
-  files = [("beep", "play A4:0.2"), ("greedy", greedy_tune), ("wrong", "play A4\nplay H4")]
+  files = [
+    ("beep", "play A4:0.2"),
+    ("greedy", greedy_tune),
+    ("scale", "tempo 1000\nplay C4 D4 E4 F4"),
+    ("wrong", "play A4\nplay H4"),
+  ]
+
   scenarios.run(
     main,
     autostart: false,
@@ -90,6 +96,7 @@ test "a mistake in the command line exits with 2" with scenarios {
     "beep --capacitor 46",
     "beep --reset-below 2.4",
     "beep --restart-at 4.6",
+    "beep --cross 1:1",
     "beep --length -1",
   ]
 
@@ -135,5 +142,18 @@ test "sound that can't be saved exits with 3, and leaves the old file" with scen
     result = run_command("beep -o out.wav")
     expect result.exit_code == 3 and result.stderr.starts_with("droop: the sound wasn't saved")
     expect read_file("out.wav") == "old"
+  })
+}
+
+test "crossed wires play the notes in another order, and leave the tune alone" with scenarios {
+  with_tool(() => {
+    scenarios.write_file("shuffled", "tempo 1000\nplay C4 E4 D4 F4")
+    for arguments in ["scale -o plain", "scale --cross 0:1 -o crossed", "shuffled -o by_hand"] {
+      expect run_command(arguments).exit_code == 0
+    }
+
+    expect read_file_bytes("crossed") == read_file_bytes("by_hand")
+    expect read_file_bytes("crossed") != read_file_bytes("plain")
+    expect read_file("scale") == "tempo 1000\nplay C4 D4 E4 F4"
   })
 }

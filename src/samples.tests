@@ -1,6 +1,7 @@
 // Toys for the other tests to play with.
 import ./assembler { assemble }
 import ./battery { Battery, Condition, full }
+import ./rom { Rom }
 import ./supervisor { Thresholds }
 import ./supply { Supply }
 import ./toy { Toy }
@@ -23,5 +24,5 @@ pub const greedy_tune = """
 
 pub fn toy_with(source: Str, condition: Condition) -> Toy {
   thresholds = Thresholds { low: 1_600_000, high: 2_400_000 }
-  Toy(assemble(source), thresholds, Supply(Battery(condition), 1000))
+  Toy(Rom(assemble(source), []), thresholds, Supply(Battery(condition), 1000))
 }

@@ -1,6 +1,7 @@
 // The chip that plays the tune. It knows nothing of seconds, and counts only its own clock's ticks.
 import ./clock { StepTicks, max_ticks_per_step }
-import ./tune { Fade, Instruction, LampCount, Note, Pitch, Tune, Voice, Volume, max_volume }
+import ./rom { Rom }
+import ./tune { Fade, Instruction, LampCount, Note, Pitch, Voice, Volume, max_volume }
 
 pub const full_level = 1 << 16
 pub type Level = Int where 0 <= it <= full_level
@@ -28,13 +29,13 @@ pub fn Sequencer.new() -> Sequencer { Sequencer {} }
 // How hard the speaker is driven.
 pub fn Sequencer.loudness(self) -> Level { @envelope * @volume / max_volume }
 
-pub fn Sequencer.run(edit self, ticks: StepTicks, tune: Tune) {
+pub fn Sequencer.run(edit self, ticks: StepTicks, rom: Rom) {
   if @is_asleep { return }
 
   @envelope = faded(@envelope, @fade, ticks)
   @ticks_left -= ticks
   if @ticks_left <= 0 {
-    instruction = tune.at(@next_address)
+    instruction = rom.read(@next_address)
     @next_address +%= 1
     @execute(instruction)
 

@@ -4,9 +4,9 @@ const a4 = 12_816
 
 // Returns the chip after it has run a tune for this many ticks, one tick at a time.
 fn after(source: Str, ticks: Int) -> Sequencer {
-  tune = assemble(source)
+  rom = Rom(assemble(source), [])
   var sequencer = Sequencer()
-  for _ in 0..ticks { sequencer.run(1, tune) }
+  for _ in 0..ticks { sequencer.run(1, rom) }
   sequencer
 }
 
@@ -19,10 +19,10 @@ test "a note starts after one fetch, and lasts exactly its length" {
 
 test "the tempo doesn't drift, however the ticks are divided among steps" {
   ticks_per_step = each(7, 13, 18)
-  tune = assemble("tempo 1000\nplay" + " A4:0.01".repeat(1000))
+  rom = Rom(assemble("tempo 1000\nplay" + " A4:0.01".repeat(1000)), [])
   var sequencer = Sequencer(), steps = 0
   while not sequencer.is_asleep {
-    sequencer.run(ticks_per_step, tune)
+    sequencer.run(ticks_per_step, rom)
     steps += 1
   }
 
@@ -51,10 +51,10 @@ test "sleep switches everything off" {
   expect sequencer.loudness() == 0 and sequencer.lamps == 0 and not sequencer.is_motor_on
 }
 
-test "any instructions run at any speed" (tune: Tune, steps: List<StepTicks>) {
+test "any instructions run at any speed" (rom: Rom, steps: List<StepTicks>) {
   var sequencer = Sequencer()
   for ticks in steps {
-    sequencer.run(ticks, tune)
+    sequencer.run(ticks, rom)
     expect sequencer.ticks_left > 0
   }
 }

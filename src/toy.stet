@@ -2,10 +2,11 @@
 // the loads, and the loads pull the voltage down.
 import ./clock { Oscillator, Rate, nominal_rate }
 import ./motor { Motor }
+import ./rom { Rom }
 import ./sequencer { Level, Sequencer, full_level }
 import ./supervisor { Thresholds }
 import ./supply { Microamps, Supply }
-import ./tune { LampCount, Tune }
+import ./tune { LampCount }
 import ./units { Microvolts }
 
 const sleeping_microamps = 50
@@ -14,7 +15,7 @@ const speaker_ohms = 100
 const lamp_ohms = 400
 
 pub type Toy {
-  pub readonly tune: Tune,
+  pub readonly rom: Rom,
   pub readonly thresholds: Thresholds,
   pub readonly supply: Supply,
   pub readonly oscillator: Oscillator = Oscillator(),
@@ -29,10 +30,10 @@ pub type Toy {
   claim if not @is_on { @rate == 0 and @sequencer == Sequencer() }
   claim if @is_on { @voltage >= @thresholds.low }
 
-pub fn Toy.new(take tune: Tune, thresholds: Thresholds, supply: Supply) -> Toy {
-  claim not result.is_on
+pub fn Toy.new(take rom: Rom, thresholds: Thresholds, supply: Supply) -> Toy {
+  claim not result.is_on and identical(result.rom, old rom)
 
-  Toy { tune, thresholds, supply }
+  Toy { rom, thresholds, supply }
 }
 
 // Whether it's off, and no amount of rest would start it again.
@@ -48,7 +49,9 @@ pub fn Toy.step(edit self) {
   claim @supply.stored() <= (old @supply).stored()
   claim (@supply.stored() == (old @supply).stored()) == not @is_on
 
-  claim @tune == old @tune and @thresholds == old @thresholds
+  // Nothing that the toy does, with any wiring, changes the stored tune.
+  claim identical(@rom, old @rom)
+  claim @thresholds == old @thresholds
   claim @supply.initial == (old @supply).initial
 
   @supply.recharge()
@@ -62,7 +65,7 @@ pub fn Toy.step(edit self) {
   }
 
   @rate = clock.rate_at(@voltage)
-  @sequencer.run(@oscillator.run(@rate), @tune)
+  @sequencer.run(@oscillator.run(@rate), @rom)
 
   @supply.draw(:chip, chip_current(@voltage, if @sequencer.is_asleep { 0 } else { @rate }))
   @supply.draw(:speaker, speaker_current(@voltage, @sequencer.loudness()))

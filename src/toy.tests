@@ -63,11 +63,11 @@ test "the smallest capacitor can carry the heaviest load for a step" {
 }
 
 test "any toy runs without a panic" (
-  tune: Tune,
+  rom: Rom,
   thresholds: Thresholds,
   condition: Condition,
   microfarads: Microfarads,
 ) {
-  var toy = Toy(tune, thresholds, Supply(Battery(condition), microfarads))
+  var toy = Toy(rom, thresholds, Supply(Battery(condition), microfarads))
   for _ in 0..500 { toy.step() }
 }

@@ -1,0 +1,53 @@
+// The ROM and the address wires that lead to it. A crossing swaps two wires on the way, so the chip
+// asks for one address and gets another's instruction.
+import ./tune { Instruction, Tune, address_wires }
+
+// Wire 0 carries an address's lowest bit.
+pub type Wire = Int where 0 <= it < address_wires
+
+pub data Crossing { first: Wire, second: Wire } where first != second
+
+Crossing is Shown {
+  fn text(self) -> Text { "{@first}:{@second}" }
+}
+
+pub Crossing is FromText {
+  misfit = "must be two different wires from 0 to 15, such as 0:3"
+
+  fn read(text: Str) -> Crossing? {
+    (left, right) = text.cut(':')
+    first = try Wire.of(try left.to_int())
+    second = try Wire.of(try (try right).to_int())
+    if first == second { none } else { Crossing { first, second } }
+  }
+}
+
+pub type Rom { pub readonly tune: Tune, crossings: List<Crossing> }
+
+// The crossings apply in order, from the chip toward the ROM.
+pub fn Rom.new(take tune: Tune, take crossings: List<Crossing>) -> Rom {
+  claim identical(result.tune, old tune)
+
+  Rom { tune, crossings }
+}
+
+pub fn Rom.read(self, address: u16) -> Instruction {
+  claim @tune.instructions.has(result)
+  claim if @crossings.is_empty() and address < @tune.instructions.size {
+    result == @tune.instructions[address]
+  }
+
+  var received = address
+  for crossing in @crossings { received = crossing.apply(received) }
+  @tune.at(received)
+}
+
+fn Crossing.apply(self, address: u16) -> u16 {
+  claim every wire in 0..address_wires {
+    source = if wire == @first { @second } else if wire == @second { @first } else { wire }
+    (result >> wire) & 1 == (address >> source) & 1
+  }
+
+  differs = ((address >> @first) ^ (address >> @second)) & 1
+  address ^ (differs << @first) ^ (differs << @second)
+}
