@@ -32,6 +32,7 @@ type PendingJump { address: u16, target: Text, line_number: Int }
 type Assembler {
   instructions: List<Instruction> = [],
   labels: Map<Text, u16> = Map(),
+  buttons: Map<Text, u16> = Map(),
   jumps: List<PendingJump> = [],
   tempo: Tempo = default_tempo,
   line_number: Int = 0,
@@ -67,6 +68,10 @@ fn Assembler.add_line(edit self, line: Str) {
     "motor" => @emit(:motor(parse_switch(operand) else fail @mistake(line, :bad_motor)), line)
     "sleep" if operand.is_empty() => @emit(:sleep, line)
     "label" => @add_label(operand, line)
+    "button" => {
+      @add_label(operand, line)
+      @buttons[operand] = @here()
+    }
     "jump" => {
       if not is_name(operand) { fail @mistake(line, :bad_name) }
       @jumps.push(PendingJump { address: @here(), target: operand, line_number: @line_number })
@@ -99,7 +104,7 @@ fn Assembler.finish(take self) -> Tune {
   can_reach_end = @instructions.last() is not some(:jump(_) | :sleep)
     or @labels.any((_, address) => address == @here())
   if can_reach_end { @instructions.push(:sleep) }
-  Tune { instructions: @instructions }
+  Tune { instructions: @instructions, buttons: @buttons }
 }
 
 fn Assembler.here(self) -> u16 { u16(@instructions.size) }

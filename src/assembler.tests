@@ -76,3 +76,9 @@ test "a tune that can't run off its end gets no extra sleep" {
   expect assemble("sleep").instructions == [:sleep]
   expect assemble("sleep\nlabel end").instructions == [:sleep, :sleep]
 }
+
+test "a button is a label that can also be pressed" {
+  tune = assemble("label top\nsleep\nbutton horn\njump horn")
+  expect tune.instructions == [:sleep, :jump(1)]
+  expect tune.buttons == Map.of_pairs([("horn", u16(1))])
+}

@@ -26,6 +26,9 @@ pub type Sequencer {
 // Returns the chip as a reset leaves it, about to play from the top.
 pub fn Sequencer.new() -> Sequencer { Sequencer {} }
 
+// Returns the chip as a button leaves it, which is as a reset does but for the address.
+pub fn Sequencer.starting_at(address: u16) -> Sequencer { Sequencer { next_address: address } }
+
 // How hard the speaker is driven.
 pub fn Sequencer.loudness(self) -> Level { @envelope * @volume / max_volume }
 

@@ -7,12 +7,17 @@ import ./sequencer { Level, Sequencer, full_level }
 import ./supervisor { Thresholds }
 import ./supply { Microamps, Supply }
 import ./tune { LampCount }
-import ./units { Microvolts }
+import ./units { Microvolts, steps_per_second }
 
 const sleeping_microamps = 50
 const chip_ohms = 1500
 const speaker_ohms = 100
 const lamp_ohms = 400
+
+// A finger stays down for a tenth of a second, so a chip that starts in that time still sees it.
+const press_steps = steps_per_second / 10
+
+type HeldButton { address: u16, steps_left: Int }
 
 pub type Toy {
   pub readonly rom: Rom,
@@ -22,6 +27,7 @@ pub type Toy {
   pub readonly sequencer: Sequencer = Sequencer(),
   pub readonly motor: Motor = Motor(),
   pub readonly is_on: Bool = false,
+  held_button: HeldButton? = none,
   // The voltage and the clock's rate during the latest step.
   pub readonly voltage: Microvolts = 0,
   pub readonly rate: Rate = 0,
@@ -38,6 +44,13 @@ pub fn Toy.new(take rom: Rom, thresholds: Thresholds, supply: Supply) -> Toy {
 
 // Whether it's off, and no amount of rest would start it again.
 pub fn Toy.is_dead(self) -> Bool { not @is_on and @supply.best_voltage() < @thresholds.high }
+
+// Presses the button that starts at this address, and lets go of any other.
+pub fn Toy.press(edit self, address: u16) {
+  claim identical(self, Toy { ..old self, held_button: @held_button })
+
+  @held_button = HeldButton { address, steps_left: press_steps }
+}
 
 pub fn Toy.step(edit self) {
   claim @is_on == (@voltage >= if old @is_on { @thresholds.low } else { @thresholds.high })
@@ -60,9 +73,12 @@ pub fn Toy.step(edit self) {
   if not @is_on {
     @rate = 0
     @sequencer = Sequencer()
+    @held_button = still_held(@held_button)
     _ = @motor.run(0)
     return
   }
+
+  if @held_button.take() is some(button) { @sequencer = Sequencer.starting_at(button.address) }
 
   @rate = clock.rate_at(@voltage)
   @sequencer.run(@oscillator.run(@rate), @rom)
@@ -71,6 +87,15 @@ pub fn Toy.step(edit self) {
   @supply.draw(:speaker, speaker_current(@voltage, @sequencer.loudness()))
   @supply.draw(:lamps, lamp_current(@voltage, @sequencer.lamps))
   @supply.draw(:motor, @motor.run(if @sequencer.is_motor_on { @voltage } else { 0 }))
+}
+
+fn still_held(held_button: HeldButton?) -> HeldButton? {
+  button = try held_button
+  if button.steps_left > 1 {
+    HeldButton { ..button, steps_left: button.steps_left - 1 }
+  } else {
+    none
+  }
 }
 
 // Like any CMOS logic, the chip draws more the faster it switches.

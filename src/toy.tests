@@ -71,3 +71,32 @@ test "any toy runs without a panic" (
   var toy = Toy(rom, thresholds, Supply(Battery(condition), microfarads))
   for _ in 0..500 { toy.step() }
 }
+
+fn Toy.run_for(edit self, steps: Int) {
+  for _ in 0..steps { @step() }
+}
+
+const two_buttons = "sleep\nmotor on\nplay A4:9\nlamps 2\nplay A5:9"
+
+test "a press wakes the chip, and another interrupts it" {
+  var toy = toy_with(two_buttons, strong)
+  toy.run_for(100)
+  expect toy.sequencer.is_asleep
+
+  toy.press(1)
+  toy.run_for(10)
+  expect toy.sequencer.is_motor_on and toy.sequencer.lamps == 0
+
+  toy.press(3)
+  toy.run_for(10)
+  expect not toy.sequencer.is_motor_on and toy.sequencer.lamps == 2
+}
+
+test "a press is lost unless the chip has power within a tenth of a second" {
+  // The capacitor takes 76 ms to reach the higher threshold through 100 ohms, and 114 through 150.
+  (ohms, is_seen) = each((100, true), (150, false))
+  var toy = toy_with(two_buttons, Condition { ..strong, fresh_resistance: ohms })
+  toy.press(3)
+  toy.run_for(400)
+  expect toy.is_on and toy.sequencer.is_asleep == not is_seen
+}

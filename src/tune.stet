@@ -34,7 +34,9 @@ pub type Instruction =
   | jump(address: u16)
   | sleep
 
-pub data Tune { instructions: List<Instruction> } where 1 <= instructions.size <= rom_size
+// Each button starts the chip at an address of its own.
+pub data Tune { instructions: List<Instruction>, buttons: Map<Text, u16> = Map() }
+  where 1 <= instructions.size <= rom_size
 
 // The tune is repeated to fill the ROM, so every address holds something to play.
 pub fn Tune.at(self, address: u16) -> Instruction {
