@@ -4,6 +4,7 @@ import system
 import ./assembler
 import ./battery { Battery, Condition }
 import ./playback { Playback }
+import ./presses { Press, Schedule, UnknownButton }
 import ./recording
 import ./report
 import ./rom { Crossing, Rom }
@@ -11,20 +12,21 @@ import ./supervisor { Thresholds }
 import ./supply { Supply }
 import ./toy { Toy }
 import ./tune { Tune }
-import ./units { steps_per_second }
+import ./units { Seconds, Thousandths, steps_in }
 
 // Plays a tune on a toy whose battery is dying, and prints a log of its resets.
 data Options {
-  tune: cli.File,                        // the tune program
-  out: cli.File?,                        // save the sound in this WAV file
-  capacity: MilliampHours = 0.7,         // the battery's size; a real button cell's is 150
-  charge: Percent = 100,                 // how full the battery is
-  resistance: battery.Ohms = 8,          // its resistance when full, which grows as it empties
+  tune: cli.File,  // the tune program
+  out: cli.File?,  // save the sound in this WAV file
+  capacity: MilliampHours = 0.7,  // the battery's size; a real button cell's is 150
+  charge: Percent = 100,  // how full the battery is
+  resistance: battery.Ohms = 8,  // its resistance when full, which grows as it empties
   capacitor: supply.Microfarads = 2200,  // the storage capacitor; larger stutters more slowly
-  reset_below: Volts = 1.6,              // the lower threshold
-  restart_at: Volts = 2.4,               // the higher threshold
-  crossings: List<Crossing>,             // swap two address wires, as in 0:3
-  length: Seconds?,                      // stop after this long, even if the toy is still going
+  reset_below: Volts = 1.6,  // the lower threshold
+  restart_at: Volts = 2.4,  // the higher threshold
+  presses: List<Press>,  // press a button, as in fire@2.5, or fire@2.5+4 for every 4 s
+  crossings: List<Crossing>,  // swap two address wires, as in 0:3
+  length: Seconds?,  // stop after this long, even if the toy is still going
 } where reset_below < restart_at, "--reset-below has to be less than --restart-at"
 
 Options is cli.Cli {
@@ -36,15 +38,14 @@ Options is cli.Cli {
   capacitor as "--capacitor MICROFARADS",
   reset_below as "--reset-below VOLTS",
   restart_at as "--restart-at VOLTS",
+  presses as "--press BUTTON@TIME",
   crossings as "--cross WIRE:WIRE",
   length as "--length SECONDS"
 }
 
-type Thousandths = Decimal(3)
 type MilliampHours = Thousandths where 0.001 <= it <= 3000
 type Percent = Thousandths where 0 <= it <= 100
 type Volts = Thousandths where 0.001 <= it <= 4.5
-type Seconds = Thousandths where 0 <= it <= 1_000_000_000
 
 fn Options.playback(self, take tune: Tune) -> Playback {
   condition = Condition {
@@ -55,13 +56,14 @@ fn Options.playback(self, take tune: Tune) -> Playback {
 
   thresholds = Thresholds { low: @reset_below.units * 1000, high: @restart_at.units * 1000 }
   Playback {
+    schedule: Schedule(@presses, tune),
     toy: Toy(Rom(tune, @crossings), thresholds, Supply(Battery(condition), @capacitor)),
     max_steps: @max_steps(),
   }
 }
 
 fn Options.max_steps(self) -> Int {
-  wanted = @length.map(length => length.units * steps_per_second / 1000) else Int.max_value()
+  wanted = @length.map(length => steps_in(length)) else Int.max_value()
   if @out is none { wanted } else { min(wanted, recording.max_steps) }
 }
 
@@ -70,6 +72,7 @@ fn main() -> u8 {
   run(options.tune.path(), options.out?.path(), options) catch e {
     return match e {
       assembler.Mistake(mistake) => complain(1, "{options.tune.text()}, {mistake}")
+      UnknownButton(button) => complain(2, "the tune has no button called '{button.name}'")
       Failure(:bad_input(message)) => complain(2, message)
       Failure(:lost_output(message)) => complain(3, message)
     }

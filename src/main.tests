@@ -5,6 +5,7 @@ import ./samples { greedy_tune }
 fn with_tool(scene: fn()) {
   files = [
     ("beep", "play A4:0.2"),
+    ("doorbell", "sleep\nbutton ring\nplay A4:0.2"),
     ("greedy", greedy_tune),
     ("scale", "tempo 1000\nplay C4 D4 E4 F4"),
     ("wrong", "play A4\nplay H4"),
@@ -97,6 +98,8 @@ test "a mistake in the command line exits with 2" with scenarios {
     "beep --reset-below 2.4",
     "beep --restart-at 4.6",
     "beep --cross 1:1",
+    "beep --press ring@1",
+    "doorbell --press ring",
     "beep --length -1",
   ]
 
@@ -155,5 +158,28 @@ test "crossed wires play the notes in another order, and leave the tune alone" w
     expect read_file_bytes("crossed") == read_file_bytes("by_hand")
     expect read_file_bytes("crossed") != read_file_bytes("plain")
     expect read_file("scale") == "tempo 1000\nplay C4 D4 E4 F4"
+  })
+}
+
+test "presses are logged, and the toy sleeps until the last of them" with scenarios {
+  with_tool(() => {
+    log = run_command("doorbell --press ring@1 --press ring@0 -o out.wav").stdout
+    expect lines_with(log, "press").map(words => words.join(" "))
+      == ["0.0000 s press ring, while the toy is off", "1.0000 s press ring"]
+    expect 11_000 < number(lines_with(log, "the toy is asleep")[0][0]) < 11_100
+
+    file = read_file_bytes("out.wav") else panic("it was saved")
+    heard = [0.05, 0.5, 1.05].map(seconds => {
+      at = 44 + (seconds * 96_000.0).to_int_clamped(0, file.size)
+      file[at..at + 100].any(byte => byte != 0)
+    })
+
+    expect heard == [true, false, true]
+  })
+}
+
+test "a repeating press wears the battery out" with scenarios {
+  with_tool(() => {
+    expect run_command("doorbell --capacity 0.01 --press ring@0+0.2").stdout.contains("is dead")
   })
 }

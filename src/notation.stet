@@ -1,11 +1,11 @@
 // Reads one word of a `play` line, such as C#5, E5:2, C4>G5:0.5 or the rest -:4.
 import ./clock { nominal_hertz }
 import ./tune { Instruction, Note, Pitch, Ticks, cycle }
+import ./units { Thousandths }
 
 // In beats a minute.
 pub type Tempo = Int where 1 <= it <= 1000
 
-type Thousandths = Decimal(3)
 type Beats = Thousandths where 0.01 <= it <= 1000
 
 // Equal temperament from C8 to B8, with A4 at 440 Hz.

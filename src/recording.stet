@@ -14,7 +14,7 @@ pub fn write<E>(playback: Playback, steps: Int, add: fn([u8]) fails E) {
   add(wav.header(steps * samples_per_step))
 
   var mixer = Mixer(), piece = List<i16>()
-  outcome = playback.run((_, toy, _) => {
+  outcome = playback.run(on_event: (_, _, _) => {}, on_step: toy => {
     piece.extend(mixer.render(sound_of(toy)))
     if piece.size >= samples_per_piece {
       add(wav.encode(piece))

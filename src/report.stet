@@ -1,4 +1,4 @@
-// The log of starts and resets, and the account of where the charge went.
+// The log of starts, resets and presses, and the account of where the charge went.
 import ./playback { Ending, Event, Outcome }
 import ./supply { Part, Supply }
 import ./toy { Toy }
@@ -7,17 +7,23 @@ import ./units { Microvolts, step_micros }
 // Writes the log as the toy runs, and returns how it ended.
 pub fn write<E>(playback: playback.Playback, print: fn(Str) fails E) -> Outcome {
   var resets = 0, started_at = 0
-  outcome = playback.run((step, toy, event) => match event {
-    some(:start) => {
-      started_at = step
-      print(log_line(step, "start  {volts(toy.voltage)}"))
-    }
-    some(:reset) => {
-      resets += 1
-      print(log_line(step, "reset  {volts(toy.voltage)}  after {seconds(step - started_at)}"))
-    }
-    none => {}
-  })
+  outcome = playback.run(
+    on_event: (event, step, toy) => match event {
+      :start => {
+        started_at = step
+        print(log_line(step, "start  {volts(toy.voltage)}"))
+      }
+      :reset => {
+        resets += 1
+        print(log_line(step, "reset  {volts(toy.voltage)}  after {seconds(step - started_at)}"))
+      }
+      :press(button) => {
+        remark = if toy.is_on { "" } else { ", while the toy is off" }
+        print(log_line(step, "press  {button}{remark}"))
+      }
+    },
+    on_step: _ => {},
+  )
 
   ending = "end    {describe(outcome.ending)}, after {resets.with_noun("reset", "resets")}"
   print(log_line(outcome.steps, ending))

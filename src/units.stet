@@ -15,3 +15,9 @@ pub type Microvolts = Int where 0 <= it <= full_voltage
 
 // This is far more than the largest battery holds.
 pub type Picocoulombs = Int where 0 <= it <= 1 << 60
+
+// The numbers that people write have up to three decimal places.
+pub type Thousandths = Decimal(3)
+pub type Seconds = Thousandths where 0 <= it <= 1_000_000_000
+
+pub fn steps_in(seconds: Seconds) -> Int { seconds.units * steps_per_second / 1000 }
