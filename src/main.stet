@@ -88,17 +88,23 @@ fn run(tune_file: Path, out: Path?, options: Options) {
   playback = options.playback(assembler.assemble(source))
 
   // The toy runs twice. The first run makes the log, and finds the length for the WAV's header.
-  var steps = 0
-  io.with_stdout(print => { steps = report.write(playback, text => print(text)).steps }) catch e {
-    fail Failure.lost_output("the log is incomplete: {e}")
-  }
-
+  logged_steps = print_log(playback)
   wav_file = out else return
+  steps = logged_steps else playback.length()
   io.save_with(wav_file, add => recording.write(playback, steps, add)) catch e {
     fail Failure.lost_output("the sound wasn't saved: {e}")
   }
 
   if steps == recording.max_steps { Log.line("droop: the sound stops where a WAV file is full") }
+}
+
+// Returns how many steps the toy ran, or none if the log's reader left early. That isn't a failure,
+// since someone who pipes the log to `head` still wants the sound.
+fn print_log(playback: Playback) -> Int? {
+  report.write(playback, text => io.write_stdout(text)).steps catch e {
+    if e.reason is :closed { return none }
+    fail Failure.lost_output("the log is incomplete: {e}")
+  }
 }
 
 fn read_tune(tune_file: Path, out: Path?) -> Text {

@@ -183,3 +183,13 @@ test "a repeating press wears the battery out" with scenarios {
     expect run_command("doorbell --capacity 0.01 --press ring@0+0.2").stdout.contains("is dead")
   })
 }
+
+test "the sound is saved even if nobody reads the log" with scenarios {
+  with_tool(() => {
+    process = scenarios.start_command("beep -o unread.wav")
+    process.close_output()
+    expect process.wait_for_exit(1m) == 0
+    expect run_command("beep -o read.wav").exit_code == 0
+    expect read_file_bytes("unread.wav") == read_file_bytes("read.wav")
+  })
+}

@@ -39,6 +39,11 @@ pub inline fn Playback.run<E>(
   }
 }
 
+// How many steps it runs for.
+pub fn Playback.length(self) -> Int {
+  @run(on_event: (_, _, _) => {}, on_step: _ => {}).steps
+}
+
 fn ending_of(toy: Toy, schedule: Schedule, is_time_up: Bool) -> Ending? {
   claim if result == :dead { toy.is_dead() }
 

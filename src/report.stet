@@ -4,31 +4,42 @@ import ./supply { Part, Supply }
 import ./toy { Toy }
 import ./units { Microvolts, step_micros }
 
-// Writes the log as the toy runs, and returns how it ended.
+const bytes_per_piece = 1 << 14
+
+// Writes the log in pieces as the toy runs, and returns how it ended.
 pub fn write<E>(playback: playback.Playback, print: fn(Str) fails E) -> Outcome {
-  var resets = 0, started_at = 0
+  var log = EventLog {}
   outcome = playback.run(
-    on_event: (event, step, toy) => match event {
-      :start => {
-        started_at = step
-        print(log_line(step, "start  {volts(toy.voltage)}"))
-      }
-      :reset => {
-        resets += 1
-        print(log_line(step, "reset  {volts(toy.voltage)}  after {seconds(step - started_at)}"))
-      }
-      :press(button) => {
-        remark = if toy.is_on { "" } else { ", while the toy is off" }
-        print(log_line(step, "press  {button}{remark}"))
-      }
+    on_event: (event, step, toy) => {
+      log.add(event, step, toy)
+      if log.text.size >= bytes_per_piece { print(replace(edit log.text, "")) }
     },
     on_step: _ => {},
   )
 
-  ending = "end    {describe(outcome.ending)}, after {resets.with_noun("reset", "resets")}"
-  print(log_line(outcome.steps, ending))
-  print(account(outcome.toy.supply))
+  ending = "end    {describe(outcome.ending)}, after {log.resets.with_noun("reset", "resets")}"
+  print(log.text + log_line(outcome.steps, ending) + account(outcome.toy.supply))
   outcome
+}
+
+// `text` has the lines that haven't been printed yet.
+type EventLog { text: Text = "", resets: Int = 0, started_at: Int = 0 }
+
+fn EventLog.add(edit self, event: Event, step: Int, toy: Toy) {
+  description = match event {
+    :start => {
+      @started_at = step
+      "start  {volts(toy.voltage)}"
+    }
+    :reset => {
+      @resets += 1
+      "reset  {volts(toy.voltage)}  after {seconds(step - @started_at)}"
+    }
+    :press(button) if toy.is_on => "press  {button}"
+    :press(button) => "press  {button}, while the toy is off"
+  }
+
+  @text.add(log_line(step, description))
 }
 
 fn log_line(step: Int, text: Str) -> Text { "{seconds(step).pad_start(12)}  {text}\n" }
