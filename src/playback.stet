@@ -17,6 +17,12 @@ pub inline fn Playback.run<E>(
   on_event: fn(Event, Int, Toy) fails E,
   on_step: fn(Toy) fails E,
 ) -> Outcome {
+  claim if succeeds {
+    identical(result.toy.rom, @toy.rom) and result.toy.supply.initial == @toy.supply.initial
+  }
+
+  claim if succeeds and result.ending == :dead { result.toy.is_dead() }
+
   var toy = copy @toy, schedule = copy @schedule, steps = 0
   loop {
     if ending_of(toy, schedule, is_time_up: steps >= @max_steps) is some(ending) {
@@ -45,8 +51,6 @@ pub fn Playback.length(self) -> Int {
 }
 
 fn ending_of(toy: Toy, schedule: Schedule, is_time_up: Bool) -> Ending? {
-  claim if result == :dead { toy.is_dead() }
-
   is_still = toy.motor.speed() == 0
   if is_still and toy.is_dead() { return :dead }
   if is_still and toy.sequencer.is_asleep and schedule.is_empty() { return :asleep }

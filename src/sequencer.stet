@@ -22,6 +22,8 @@ pub type Sequencer {
   pub readonly lamps: LampCount = 0,
   pub readonly is_motor_on: Bool = false,
 }
+  claim 0 < @ticks_left < 1 << 32
+  claim if @slide is some(note) { @ticks_left <= note.length }
 
 // Returns the chip as a reset leaves it, about to play from the top.
 pub fn Sequencer.new() -> Sequencer { Sequencer {} }
@@ -36,14 +38,16 @@ pub fn Sequencer.run(edit self, ticks: StepTicks, rom: Rom) {
   if @is_asleep { return }
 
   @envelope = faded(@envelope, @fade, ticks)
-  @ticks_left -= ticks
-  if @ticks_left <= 0 {
+  if ticks < @ticks_left {
+    @ticks_left -= ticks
+  } else {
+    spare_ticks = ticks - @ticks_left
     instruction = rom.read(@next_address)
     @next_address +%= 1
     @execute(instruction)
 
-    // The ticks that were left over count toward this instruction, so the tempo doesn't drift.
-    @ticks_left += length_of(instruction)
+    // The spare ticks count toward this instruction, so the tempo doesn't drift.
+    @ticks_left -= spare_ticks
   }
 
   if @slide is some(note) {
@@ -54,6 +58,7 @@ pub fn Sequencer.run(edit self, ticks: StepTicks, rom: Rom) {
 // A note rings on until the next note or rest, so that switching a lamp doesn't make a gap.
 fn Sequencer.execute(edit self, instruction: Instruction) {
   @slide = none
+  @ticks_left = length_of(instruction)
   match instruction {
     :note(note) => {
       @envelope = full_level

@@ -11,7 +11,7 @@ pub type Microamps = Int where 0 <= it <= 1_000_000
 pub type Part = chip | speaker | lamps | motor
 
 pub type Supply {
-  microfarads: Microfarads,
+  pub readonly microfarads: Microfarads,
   pub readonly initial: Picocoulombs,
   pub readonly battery: Battery,
   pub readonly capacitor: Picocoulombs = 0,

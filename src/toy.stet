@@ -53,14 +53,17 @@ pub fn Toy.press(edit self, address: u16) {
 }
 
 pub fn Toy.step(edit self) {
+  claim never panics
+
+  // The thresholds are compared with the capacitor's voltage, before this step's loads draw on it.
+  spec stored_before = (old @supply).stored()
+  claim @voltage == (@supply.capacitor + stored_before - @supply.stored()) / @supply.microfarads
   claim @is_on == (@voltage >= if old @is_on { @thresholds.low } else { @thresholds.high })
-  claim if not @is_on { @voltage == @supply.voltage() }
-  claim @supply.voltage() <= @voltage <= (old @supply).best_voltage()
   claim if (old self).is_dead() { @is_dead() }
 
   // Resting neither makes charge nor loses it, and running always costs some.
-  claim @supply.stored() <= (old @supply).stored()
-  claim (@supply.stored() == (old @supply).stored()) == not @is_on
+  claim @supply.stored() <= stored_before
+  claim (@supply.stored() == stored_before) == not @is_on
 
   // Nothing that the toy does, with any wiring, changes the stored tune.
   claim identical(@rom, old @rom)
