@@ -1,6 +1,7 @@
 #!/bin/sh
 # Tests the output and exit codes of the built program, $PROGRAM. It runs in an empty folder.
 set -eu
+tunes=$(dirname "$0")/../tunes
 
 # Runs a command, saves what it prints in the files out and err, and checks its exit code.
 expect_exit() {
@@ -18,9 +19,19 @@ expect_text() {
   grep -qF -- "$2" "$1" || { echo "expected '$2' in $1, but got: $(cat "$1")"; exit 1; }
 }
 
-printf 'label again\nplay C5 E5\njump again\n' > tune
-expect_exit 0 "$PROGRAM" tune
+expect_exit 0 "$PROGRAM" "$tunes/carousel.tune" -o carousel.wav
 expect_text out 'the battery is dead'
+
+# The WAV file has a 44-byte header, and 96,000 bytes for each second in the log.
+expected_size=$(awk '$3 == "end" { printf "%.0f", 44 + $1 * 96000 }' out)
+test "$(wc -c < carousel.wav)" -eq "$expected_size"
+
+# The same arguments give the same sound, even if the log's reader has gone.
+"$PROGRAM" "$tunes/carousel.tune" -o again.wav | true
+cmp carousel.wav again.wav
+
+expect_exit 0 "$PROGRAM" "$tunes/raygun.tune" --press fire@1+9 --press siren@4+9 --cross 0:5
+expect_text out 'press  siren'
 
 expect_exit 2 "$PROGRAM" missing
 expect_text err 'no such file or folder'
