@@ -26,7 +26,12 @@ pub type Sequencer {
   claim if @slide is some(note) { @ticks_left <= note.length }
 
 // Returns the chip as a reset leaves it, about to play from the top.
-pub fn Sequencer.new() -> Sequencer { Sequencer {} }
+pub fn Sequencer.new() -> Sequencer {
+  claim result.next_address == 0 and not result.is_asleep
+  claim result.loudness() == 0 and result.lamps == 0 and not result.is_motor_on
+
+  Sequencer {}
+}
 
 // Returns the chip as a button leaves it, which is as a reset does but for the address.
 pub fn Sequencer.starting_at(address: u16) -> Sequencer { Sequencer { next_address: address } }

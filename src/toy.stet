@@ -34,7 +34,9 @@ pub type Toy {
 }
   // A toy that's off is silent and dark, and has lost its place in the tune.
   claim if not @is_on { @rate == 0 and @sequencer == Sequencer() }
-  claim if @is_on { @voltage >= @thresholds.low }
+  claim if @is_on {
+    @voltage >= @thresholds.low and @rate == clock.rate_at(@voltage)
+  }
 
 pub fn Toy.new(take rom: Rom, thresholds: Thresholds, supply: Supply) -> Toy {
   claim not result.is_on and identical(result.rom, old rom)
