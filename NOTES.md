@@ -16,3 +16,25 @@
    audio, so pitch and tempo droop together.
 6. The recording doesn't call the battery dead while the toy could still restart.
 7. A whole battery's decline renders in seconds.
+
+## Other rules
+- The sound begins as the battery goes in, with the capacitor empty, so the first note swoops up.
+- The thresholds are tested every half millisecond. A voltage exactly on one counts as enough.
+- A toy that's off draws nothing. One that's asleep draws 50 microamps.
+- The clock runs at 36 kHz at 4.5 V, and stops at 1 V. With a lower threshold under that, the chip
+  freezes with its loads on until they pull the voltage down to the threshold.
+- A press is held for a tenth of a second, and is lost if the toy is off for all of that time. Of
+  two presses at the same moment, the later one on the command line wins.
+- A press interrupts whatever is playing. Like a restart, it puts the voice, fade, volume, lamps and
+  motor back to how they start.
+- Each note, slide, rest and command has one address, counting from 0, except that `tempo`, `label`
+  and `button` have none. A command takes half a millisecond at full speed, and the note before it
+  rings on meanwhile.
+- The ROM holds 65,535 instructions and a final `sleep`, which is left out if the tune as written
+  can't reach it. A shorter tune is repeated to fill the ROM, so a crossed address always reads part
+  of the tune.
+- Crossings apply in the order given, to every instruction that's fetched. They don't affect the
+  voices' waveforms.
+- A dead or sleeping toy's sound goes on until its motor has stopped.
+- The WAV file is saved whole or not at all, and never over the tune. It's saved even if the log's
+  reader leaves early, and the exit code is then 0.
