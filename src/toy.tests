@@ -1,5 +1,5 @@
 import ./battery { Battery, Condition }
-import ./samples { greedy_tune, strong, toy_with, weak }
+import ./samples { any_twins, expect_same_state, greedy_tune, strong, toy_with, weak }
 import ./supply { Microfarads, Part }
 
 // Returns each part's average current over a second, to the nearest milliamp.
@@ -99,4 +99,18 @@ test "a press is lost unless the chip has power within a tenth of a second" {
   toy.press(3)
   toy.run_for(400)
   expect toy.is_on and toy.sequencer.is_asleep == not is_seen
+}
+
+test "any toy takes the same steps as the plain model" (press_at: u8) {
+  var (toy, plain) = any_twins()
+  for step in 0..2000 {
+    if step == 4 * Int(press_at) {
+      toy.press(3)
+      plain.press(3)
+    }
+
+    toy.step()
+    plain.step()
+    expect_same_state(toy, plain)
+  }
 }
