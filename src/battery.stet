@@ -18,8 +18,8 @@ const parts = 4
 // What each microamp-hour of capacity adds to one millionth of the ready store.
 const ready_grain = picocoulombs_per_microamp_hour / parts / full
 
-// The time constant of recovery, which is about two seconds.
-const recovery_steps = 4096
+// The time constant of recovery, which is 4,096 steps, or about two seconds.
+const recovery_bits = 12
 
 // A flat battery's resistance is this many times a fresh one's.
 const flat_resistance_factor = 20
@@ -29,12 +29,13 @@ pub data Condition { capacity: MicroampHours, fill: Fill, fresh_resistance: Ohms
 pub type Battery {
   capacity: MicroampHours,
   fresh_resistance: Ohms,
+  // The reserve is whatever part of the total isn't ready.
+  total: Picocoulombs,
   pub readonly ready: Picocoulombs,
-  reserve: Picocoulombs,
 }
-  claim @ready + @reserve <= @capacity * picocoulombs_per_microamp_hour
+  claim @total <= @capacity * picocoulombs_per_microamp_hour
   // The ready store is never fuller than the reserve, so resting can only raise the voltage.
-  claim @ready * parts <= @ready + @reserve
+  claim @ready * parts <= @total
 
 // Returns a rested battery.
 pub fn Battery.new(condition: Condition) -> Battery {
@@ -44,12 +45,20 @@ pub fn Battery.new(condition: Condition) -> Battery {
   Battery {
     capacity: condition.capacity,
     fresh_resistance: condition.fresh_resistance,
+    total: ready * parts,
     ready,
-    reserve: ready * (parts - 1),
   }
 }
 
-pub fn Battery.charge(self) -> Picocoulombs { @ready + @reserve }
+pub fn Battery.charge(self) -> Picocoulombs { @total }
+
+// The ready charges that give the same voltage and resistance as now: from the first, up to but not
+// including the second.
+pub inline fn Battery.steady_range(self) -> (Int, Int) {
+  grain = @capacity * ready_grain
+  lowest = fill_of(@ready, @capacity) * grain
+  (lowest, lowest + grain)
+}
 
 // The voltage with nothing connected.
 pub fn Battery.voltage(self) -> Microvolts { voltage_at(fill_of(@ready, @capacity)) }
@@ -72,14 +81,12 @@ pub fn Battery.milliohms(self) -> Int {
 }
 
 // Lets one step's worth of the reserve seep into the ready store.
-pub fn Battery.seep(edit self) {
+pub inline fn Battery.seep(edit self) {
   claim @charge() == (old self).charge()
   claim @rested_voltage() == (old self).rested_voltage()
 
   // Rounding up makes the stores come level in the end, so nothing waits for them forever.
-  flow = (@charge() / parts - @ready).ceil_div(recovery_steps)
-  @reserve -= flow
-  @ready += flow
+  @ready -= (@ready - @total / parts) >> recovery_bits
 }
 
 // Takes out the charge that's wanted, or all that's ready if that's less, and returns the amount.
@@ -90,6 +97,7 @@ pub fn Battery.give(edit self, wanted: Picocoulombs) -> Picocoulombs {
 
   given = min(wanted, @ready)
   @ready -= given
+  @total -= given
   given
 }
 

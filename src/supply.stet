@@ -1,5 +1,6 @@
 // The battery, the storage capacitor that it fills, and the bill for all that's drawn from them.
 import ./battery { Battery }
+import ./fraction { Fraction }
 import ./units { Microvolts, Picocoulombs, full_voltage, step_micros }
 
 // The smallest capacitor can carry everything in the toy for one step.
@@ -16,6 +17,9 @@ pub type Supply {
   pub readonly battery: Battery,
   pub readonly capacitor: Picocoulombs = 0,
   bills: [Picocoulombs; 4] = [0; 4],
+  // A little more than 1 / `microfarads`, in 2^64ths.
+  per_microfarad: u64,
+  inflow: Inflow,
 }
   // Every picocoulomb is accounted for.
   claim @battery.charge() + @capacitor + @bills.sum() == @initial
@@ -26,7 +30,13 @@ pub fn Supply.new(battery: Battery, microfarads: Microfarads) -> Supply {
   claim result.initial == battery.charge()
   claim every part: Part { result.drawn_by(part) == 0 }
 
-  Supply { microfarads, initial: battery.charge(), battery }
+  Supply {
+    microfarads,
+    initial: battery.charge(),
+    battery,
+    per_microfarad: u64.max_value() / u64(microfarads) + 1,
+    inflow: Inflow(battery, microfarads),
+  }
 }
 
 // The charge that hasn't been drawn yet.
@@ -35,27 +45,27 @@ pub spec fn Supply.stored(self) -> Int { @battery.charge() + @capacitor }
 pub fn Supply.drawn_by(self, part: Part) -> Picocoulombs { @bills[Int(part)] }
 
 // The voltage that the toy sees.
-pub fn Supply.voltage(self) -> Microvolts { @capacitor / @microfarads }
+pub inline fn Supply.voltage(self) -> Microvolts {
+  claim result == @capacitor / @microfarads
+
+  Int(u64(@capacitor).mul_high(@per_microfarad))
+}
 
 // The toy will never see more than this, however long it rests.
 pub fn Supply.best_voltage(self) -> Microvolts { max(@voltage(), @battery.rested_voltage()) }
 
 // Lets the battery recover, and fill the capacitor through its own resistance, for one step.
-pub fn Supply.recharge(edit self) {
+pub inline fn Supply.recharge(edit self) {
   claim @stored() == (old self).stored()
   claim @bills == old @bills and @initial == old @initial
   claim @best_voltage() <= (old self).best_voltage()
 
   @battery.seep()
+  if not @inflow.suits(@battery) { @inflow.update(@battery, @microfarads) }
 
-  // Nothing flows back into the battery.
-  shortfall = max(@battery.voltage() * @microfarads - @capacitor, 0)
-  time_constant_micros = @battery.milliohms() * @microfarads / 1000
-
-  // This is a backward Euler step, so it can't overshoot however short the time constant is. It
-  // rounds up so that the capacitor reaches the battery's voltage in the end.
-  flow = (shortfall * step_micros).ceil_div(time_constant_micros + step_micros)
-  @capacitor += @battery.give(flow)
+  // Nothing flows back into the battery. The share is rounded up, so that the capacitor reaches the
+  // battery's voltage in the end.
+  @capacitor += @battery.give(@inflow.fraction.share_of(@inflow.level - @capacitor))
 }
 
 // Draws a part's current from the capacitor for one step, and puts it on that part's bill.
@@ -72,4 +82,28 @@ pub fn Supply.draw(edit self, part: Part, current: Microamps) {
   charge = min(current * step_micros, @capacitor)
   @capacitor -= charge
   @bills[Int(part)] += charge
+}
+
+// How the battery fills the capacitor: each step makes up a fraction of what it lacks of `level`.
+// That's slow to work out and seldom changes, so it's kept while the ready charge stays in a range.
+type Inflow { lowest_ready: Int, ready_limit: Int, level: Picocoulombs, fraction: Fraction }
+
+fn Inflow.new(battery: Battery, microfarads: Microfarads) -> Inflow {
+  var inflow = Inflow { lowest_ready: 0, ready_limit: 0, level: 0, fraction: Fraction(1, 1) }
+  inflow.update(battery, microfarads)
+  inflow
+}
+
+inline fn Inflow.suits(self, battery: Battery) -> Bool {
+  @lowest_ready <= battery.ready < @ready_limit
+}
+
+inline fn Inflow.update(edit self, battery: Battery, microfarads: Microfarads) {
+  (@lowest_ready, @ready_limit) = battery.steady_range()
+  @level = battery.voltage() * microfarads
+
+  // This is a backward Euler step, so it can't overshoot however short the time constant is.
+  time_constant_micros = battery.milliohms() * microfarads / 1000
+  denominator = time_constant_micros + step_micros
+  if denominator != @fraction.denominator { @fraction = Fraction(step_micros, denominator) }
 }

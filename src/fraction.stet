@@ -1,0 +1,36 @@
+// Takes the same fraction of many amounts, exactly, and usually without dividing.
+
+pub type Numerator = Int where 1 <= it <= 1 << 16
+pub type Denominator = Int where 1 <= it <= 1 << 40
+pub type Amount = Int where -(1 << 44) <= it <= 1 << 44
+
+pub type Fraction {
+  pub readonly numerator: Numerator,
+  pub readonly denominator: Denominator,
+  // A little less than the fraction, in 2^64ths.
+  multiplier: u64,
+  // Up to this amount, what `multiplier` leaves out adds up to no more than 1 / `denominator`.
+  exact_limit: u64,
+}
+  claim @numerator <= @denominator
+
+pub inline fn Fraction.new(numerator: Numerator, denominator: Denominator) -> Fraction {
+  require numerator <= denominator
+
+  reciprocal = u64.max_value() / u64(denominator)
+  Fraction {
+    numerator,
+    denominator,
+    multiplier: reciprocal * u64(numerator),
+    exact_limit: reciprocal / u64(numerator),
+  }
+}
+
+// This fraction of the amount, rounded up. A negative amount counts as 0.
+pub inline fn Fraction.share_of(self, amount: Amount) -> Int {
+  claim result == (max(amount, 0) * @numerator).ceil_div(@denominator)
+
+  if amount <= 0 { return 0 }
+  if u64(amount) <= @exact_limit { return Int(u64(amount).mul_high(@multiplier)) + 1 }
+  (amount * @numerator - 1) / @denominator + 1
+}
