@@ -6,8 +6,9 @@ import ./battery { Battery, Condition }
 import ./playback { Playback }
 import ./presses { Press, Schedule, UnknownButton }
 import ./recording
-import ./report
+import ./report { EventLog, LostLog }
 import ./rom { Crossing, Rom }
+import ./saving
 import ./supervisor { Thresholds }
 import ./supply { Supply }
 import ./toy { Toy }
@@ -74,36 +75,30 @@ fn main() -> u8 {
       assembler.Mistake(mistake) => complain(1, "{options.tune.text()}, {mistake}")
       UnknownButton(button) => complain(2, "the tune has no button called '{button.name}'")
       Failure(:bad_input(message)) => complain(2, message)
-      Failure(:lost_output(message)) => complain(3, message)
+      Failure(:lost_sound(cause)) => complain(3, "the sound wasn't saved: {cause}")
+      LostLog(lost) => complain(3, "the log is incomplete: {lost.cause}")
     }
   }
 
   0
 }
 
-type Failure = bad_input(Text) | lost_output(Text)
+type Failure = bad_input(Text) | lost_sound(io.Error)
 
 fn run(tune_file: Path, out: Path?, options: Options) {
   source = read_tune(tune_file, out) catch io.Error(e) { fail Failure.bad_input("{e}") }
-  playback = options.playback(assembler.assemble(source))
-
-  // The toy runs twice. The first run makes the log, and finds the length for the WAV's header.
-  logged_steps = print_log(playback)
-  wav_file = out else return
-  steps = logged_steps else playback.length()
-  io.save_with(wav_file, add => recording.write(playback, steps, add)) catch e {
-    fail Failure.lost_output("the sound wasn't saved: {e}")
+  var playback = options.playback(assembler.assemble(source)), log = EventLog()
+  wav_file = out else return log.finish(edit playback)
+  saving.save(
+    wav_file,
+    write_at => recording.write(edit playback, edit log, write_at),
+  ) catch io.Error(e) {
+    log.finish(edit playback)
+    fail Failure.lost_sound(e)
   }
 
-  if steps == recording.max_steps { Log.line("droop: the sound stops where a WAV file is full") }
-}
-
-// Returns how many steps the toy ran, or none if the log's reader left early. That isn't a failure,
-// since someone who pipes the log to `head` still wants the sound.
-fn print_log(playback: Playback) -> Int? {
-  report.write(playback, text => io.write_stdout(text)).steps catch e {
-    if e.reason is :closed { return none }
-    fail Failure.lost_output("the log is incomplete: {e}")
+  if playback.steps == recording.max_steps {
+    Log.line("droop: the sound stops where a WAV file is full")
   }
 }
 

@@ -193,3 +193,14 @@ test "the sound is saved even if nobody reads the log" with scenarios {
     expect read_file_bytes("unread.wav") == read_file_bytes("read.wav")
   })
 }
+
+test "the log is whole even if the sound can't be saved" with scenarios {
+  with_tool(() => {
+    log = run_command("greedy --capacity 0.03").stdout
+    scenarios.set_disk_fault(:full)
+    for out in ["out.wav", "missing/out.wav"] {
+      result = run_command("greedy --capacity 0.03 -o {out}")
+      expect result.exit_code == 3 and result.stdout == log
+    }
+  })
+}

@@ -4,51 +4,16 @@
 // moves the tone generator on. The speaker holds its level between ticks, so a slow clock sounds
 // coarse as well as low. A sample in which the clock ticks is the average of the two levels, by how
 // long each lasted, since snapping the tick to a sample would add a jitter that no toy has.
-import ./clock { Phase, Rate }
-import ./sequencer { full_level }
-import ./toy { Toy }
-import ./tune { Pitch, Voice }
-import ./units { full_voltage, samples_per_step }
-
-// These two peaks add up to less than a sample can hold, so nothing clips.
-const speaker_peak = 24_000
-const motor_peak = 4096
-
-type Gain = Int where 0 <= it <= speaker_peak
-type MotorGain = Int where 0 <= it <= motor_peak
+import ./clock
+import ./sound { Gain, Sound }
+import ./units { samples_per_step }
 
 // The output of an 8-bit DAC.
 type Wave = i32 where -128 <= it <= 127
 
 pub type Samples = [i16; samples_per_step]
 
-// All that can be heard of one step. The phase and the angle are those at its start.
-pub data Sound {
-  clock_phase: Phase,
-  rate: Rate,
-  voice: Voice,
-  pitch: Pitch,
-  gain: Gain,
-  motor_angle: u32,
-  motor_speed: u32,
-  motor_gain: MotorGain,
-}
-
-// Returns the sound of the step that the toy has just taken.
-pub fn sound_of(toy: Toy) -> Sound {
-  Sound {
-    clock_phase: (toy.oscillator.phase - toy.rate * samples_per_step).floor_mod(clock.tick),
-    rate: toy.rate,
-    voice: toy.sequencer.voice,
-    pitch: toy.sequencer.pitch,
-    gain: speaker_peak * toy.sequencer.loudness() * toy.voltage / (full_level * full_voltage),
-    motor_angle: toy.motor.angle,
-    motor_speed: toy.motor.speed(),
-    motor_gain: Int(toy.motor.speed()) / 100,
-  }
-}
-
-pub type Mixer { tone_phase: u32 = 0, gain: Gain = 0 }
+pub type Mixer { tone_phase: u32 = 0, gain: Gain = 0, motor_angle: u32 = 0 }
 
 pub fn Mixer.new() -> Mixer { Mixer {} }
 
@@ -64,16 +29,17 @@ pub simd fn Mixer.render(edit self, sound: Sound) -> Samples {
     }
   }
 
-  if sound.motor_gain > 0 {
+  if sound.motor_gain() > 0 {
     for k in 0..samples_per_step {
-      angle = sound.motor_angle +% sound.motor_speed *% u32(k)
-      mix[k] += (motor_wave(angle) * i32(sound.motor_gain)) >> 7
+      angle = @motor_angle +% sound.motor_speed *% u32(k)
+      mix[k] += (motor_wave(angle) * sound.motor_gain()) >> 7
     }
   }
 
-  ticks = (sound.clock_phase + sound.rate * samples_per_step) / clock.tick
+  ticks = (sound.clock_phase + Int(sound.rate) * samples_per_step) / clock.tick
   @tone_phase +%= u32(ticks * sound.pitch)
   @gain = sound.gain
+  @motor_angle +%= sound.motor_speed * samples_per_step
 
   var samples = [i16(0); samples_per_step]
   for k in 0..samples_per_step { samples[k] = i16(mix[k]) }
@@ -87,7 +53,7 @@ inline fn Mixer.speaker(self, sound: Sound, wave: fn(u32) -> Wave) -> [i32; samp
   reciprocal = u32(1 << 24) / max(rate, 1)
 
   // The gain moves to its new value across the step, which would otherwise buzz at the step rate.
-  gain_slope = i32((sound.gain - @gain) / samples_per_step)
+  gain_slope = (i32(sound.gain) - i32(@gain)) / samples_per_step
 
   var levels = [i32(0); samples_per_step]
   for k in 0..samples_per_step {

@@ -1,11 +1,12 @@
 import ./battery { Condition }
 import ./samples { greedy_tune, strong, toy_with, weak }
+import ./tune { Voice }
 
 // The plain version, which adds to the accumulator and ticks the chip one sample at a time.
-type PlainMixer { tone_phase: u32 = 0, gain: Int = 0 }
+type PlainMixer { tone_phase: u32 = 0, gain: Int = 0, angle: u32 = 0 }
 
 fn PlainMixer.render(edit self, sound: Sound) -> List<i16> {
-  var accumulator: Int = sound.clock_phase, angle = sound.motor_angle, gain = @gain
+  var accumulator: Int = sound.clock_phase, gain = @gain
   var output = List<i16>()
   for _ in 0..24 {
     var level = 256 * @dac(sound.voice)
@@ -13,14 +14,14 @@ fn PlainMixer.render(edit self, sound: Sound) -> List<i16> {
     if accumulator >= 65_536 {
       accumulator -= 65_536
       @tone_phase +%= u32(sound.pitch)
-      share = accumulator * ((1 << 24) / sound.rate) / 65_536
+      share = accumulator * ((1 << 24) / Int(sound.rate)) / 65_536
       level = level / 256 * (256 - share) + @dac(sound.voice) * share
     }
 
     gain += (sound.gain - @gain) / 24
-    whine = Int(motor_wave(angle)) * sound.motor_gain
+    whine = Int(motor_wave(@angle)) * (sound.motor_speed / 100)
     output.push(i16((level * gain).floor_div(32_768) + whine.floor_div(128)))
-    angle +%= sound.motor_speed
+    @angle +%= sound.motor_speed
   }
 
   @gain = sound.gain
@@ -47,10 +48,10 @@ test "it matches through a toy's decline, and no tick is lost between steps" {
   var mixer = Mixer(), plain = PlainMixer {}, accumulator = 0
   for _ in 0..3000 {
     toy.step()
-    sound = sound_of(toy)
-    expect sound.clock_phase == accumulator
+    sound = toy.sound()
+    expect sound.clock_phase == accumulator and mixer.motor_angle == toy.motor.angle
     expect mixer.render(sound)[..] == plain.render(sound)[..]
-    accumulator = (accumulator + 24 * sound.rate) % 65_536
+    accumulator = (accumulator + 24 * Int(sound.rate)) % 65_536
   }
 }
 
@@ -59,7 +60,7 @@ fn listen(source: Str, condition: Condition) -> List<i16> {
   var toy = toy_with(source, condition), mixer = Mixer(), audio = List<i16>()
   for step in 0..3000 {
     toy.step()
-    samples = mixer.render(sound_of(toy))
+    samples = mixer.render(toy.sound())
     if step >= 1000 { audio.extend(samples) }
   }
 

@@ -1,58 +1,59 @@
 // Runs a toy from the moment its battery goes in until there's nothing more to hear.
 import ./presses { Schedule }
+import ./sound { Sound }
 import ./toy { Toy }
+import ./units { Microvolts }
+
+// A batch is cut short at about this many events, so that a flood of them needs no more memory.
+const events_per_batch = 2048
 
 pub type Ending = dead | asleep | out_of_time
 
-pub type Event = start | reset | press(button: Text)
+pub data Event { step: Int, kind: EventKind }
+pub type EventKind = start(Microvolts) | reset(Microvolts) | press(button: Text, is_on: Bool)
 
-pub data Outcome { ending: Ending, steps: Int, toy: Toy }
+// What happened in some steps in a row. Only the first `steps` of the sounds are in use.
+pub type Batch { sounds: List<Sound>, steps: Size = 0, pub readonly events: List<Event> = [] }
+  where steps <= sounds.size
 
-pub data Playback { toy: Toy, schedule: Schedule, max_steps: Int }
+pub fn Batch.new(max_steps: Size) -> Batch { Batch { sounds: List.filled(max_steps, Sound {}) } }
 
-// Calls `on_event` with each event and its step's number, and `on_step` after every step. Every run
-// gives the same steps.
-pub inline fn Playback.run<E>(
-  self,
-  on_event: fn(Event, Int, Toy) fails E,
-  on_step: fn(Toy) fails E,
-) -> Outcome {
-  claim if succeeds {
-    identical(result.toy.rom, @toy.rom) and result.toy.supply.initial == @toy.supply.initial
-  }
+pub fn Batch.heard(self) -> [Sound] { @sounds[..@steps] }
 
-  claim if succeeds and result.ending == :dead { result.toy.is_dead() }
+pub data Playback { toy: Toy, schedule: Schedule, max_steps: Int, steps: Int = 0 }
 
-  var toy = copy @toy, schedule = copy @schedule, steps = 0
-  loop {
-    if ending_of(toy, schedule, is_time_up: steps >= @max_steps) is some(ending) {
-      return Outcome { ending, steps, toy }
-    }
+// Why it has ended, if it has.
+pub fn Playback.ending(self) -> Ending? {
+  claim if result == :dead { @toy.is_dead() }
 
-    while schedule.take_due(steps) is some(due) {
-      toy.press(due.address)
-      on_event(:press(due.press.button), steps, toy)
-    }
-
-    was_on = toy.is_on
-    toy.step()
-    if toy.is_on != was_on {
-      on_event(if toy.is_on { :start } else { :reset }, steps, toy)
-    }
-
-    on_step(toy)
-    steps += 1
-  }
+  is_still = @toy.motor.speed() == 0
+  if is_still and @toy.is_dead() { return :dead }
+  if is_still and @toy.sequencer.is_asleep and @schedule.is_empty() { return :asleep }
+  if @steps >= @max_steps { :out_of_time } else { none }
 }
 
-// How many steps it runs for.
-pub fn Playback.length(self) -> Int {
-  @run(on_event: (_, _, _) => {}, on_step: _ => {}).steps
-}
+// Plays the next steps, and puts them in the batch in place of what it had.
+pub fn Playback.play(edit self, edit batch: Batch) {
+  claim identical(@toy.rom, old @toy.rom) and @toy.supply.initial == old @toy.supply.initial
 
-fn ending_of(toy: Toy, schedule: Schedule, is_time_up: Bool) -> Ending? {
-  is_still = toy.motor.speed() == 0
-  if is_still and toy.is_dead() { return :dead }
-  if is_still and toy.sequencer.is_asleep and schedule.is_empty() { return :asleep }
-  if is_time_up { :out_of_time } else { none }
+  batch.steps = 0
+  batch.events.clear()
+  while batch.steps < batch.sounds.size
+      and batch.events.size < events_per_batch
+      and @ending() is none {
+    while @schedule.take_due(@steps) is some(due) {
+      @toy.press(due.address)
+      batch.events.push(Event { step: @steps, kind: :press(due.press.button, @toy.is_on) })
+    }
+
+    was_on = @toy.is_on
+    @toy.step()
+    batch.sounds[batch.steps] = @toy.sound()
+    batch.steps += 1
+    @steps += 1
+    if @toy.is_on != was_on {
+      kind: EventKind = if @toy.is_on { :start(@toy.voltage) } else { :reset(@toy.voltage) }
+      batch.events.push(Event { step: @steps - 1, kind })
+    }
+  }
 }

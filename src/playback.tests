@@ -3,14 +3,16 @@ import ./samples { greedy_tune, strong, toy_with }
 import ./supervisor { Thresholds }
 import ./supply { Supply }
 
-fn play(take toy: Toy, max_steps: Int) -> Outcome {
-  playback = Playback { schedule: Schedule([], toy.rom.tune), toy, max_steps }
-  playback.run(on_event: (_, _, _) => {}, on_step: _ => {})
+fn play(take toy: Toy, max_steps: Int) -> Playback {
+  var playback = Playback { schedule: Schedule([], toy.rom.tune), toy, max_steps }
+  var batch = Batch(100)
+  while playback.ending() is none { playback.play(edit batch) }
+  playback
 }
 
 test "the motor is heard coasting to a stop after the toy falls asleep" {
   outcome = play(toy_with("motor on\nplay -", strong), 10_000)
-  expect outcome.ending == :asleep and outcome.steps > 2000 and outcome.toy.motor.speed() == 0
+  expect outcome.ending() == :asleep and outcome.steps > 2000 and outcome.toy.motor.speed() == 0
 }
 
 // If rounding left the voltage just short of a threshold that it could still reach, the toy would
@@ -20,5 +22,5 @@ test "a decline comes to an end, even with thresholds at their extremes" {
   battery = Battery(Condition { capacity: 1, fill: 1_000_000, fresh_resistance: each(1, 100) })
   rom = toy_with(greedy_tune, strong).rom
   toy = Toy(rom, Thresholds { low, high }, Supply(battery, 47))
-  expect play(toy, 1_000_000).ending == :dead
+  expect play(toy, 1_000_000).ending() == :dead
 }

@@ -1,27 +1,31 @@
-// Records a playback as a WAV file, a piece at a time, so that hours of it need no more memory.
-import ./mixer { Mixer, sound_of }
-import ./playback { Playback }
+// Records a playback as a WAV file, a batch at a time, so that hours of it need no more memory.
+import ./mixer { Mixer }
+import ./playback { Batch, Playback }
+import ./report { EventLog }
 import ./units { samples_per_step }
 import ./wav
 
 // A WAV file holds about 12.4 hours.
 pub const max_steps = wav.max_samples / samples_per_step
 
-const samples_per_piece = 1 << 15
+const steps_per_batch = 4096
 
-// The header comes first, so `steps` has to come from an earlier run of the same playback.
-pub fn write<E>(playback: Playback, steps: Int, add: fn([u8]) fails E) {
-  add(wav.header(steps * samples_per_step))
+// Plays to the end, and prints the log as it goes. If a write fails, the log can still be finished.
+pub fn write<E>(edit playback: Playback, edit log: EventLog, write_at: fn(Size, [u8]) fails E) {
+  write_at(0, wav.header(0))
 
-  var mixer = Mixer(), piece = List<i16>()
-  outcome = playback.run(on_event: (_, _, _) => {}, on_step: toy => {
-    piece.extend(mixer.render(sound_of(toy)))
-    if piece.size >= samples_per_piece {
-      add(wav.encode(piece))
-      piece.clear()
-    }
-  })
+  var mixer = Mixer(), batch = Batch(steps_per_batch), piece = List<i16>(), at = wav.header_bytes
+  while playback.ending() is none {
+    playback.play(edit batch)
+    log.add(batch.events)
+    log.print_if_long()
 
-  add(wav.encode(piece))
-  if outcome.steps != steps { panic("every run of a playback has the same length") }
+    piece.clear()
+    for sound in batch.heard() { piece.extend(mixer.render(sound)) }
+    write_at(at, wav.encode(piece))
+    at += piece.size * wav.bytes_per_sample
+  }
+
+  log.finish(edit playback)
+  write_at(0, wav.header(playback.steps * samples_per_step))
 }

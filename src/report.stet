@@ -1,45 +1,71 @@
 // The log of starts, resets and presses, and the account of where the charge went.
-import ./playback { Ending, Event, Outcome }
+import io
+import ./playback { Batch, Ending, Event, Playback }
 import ./supply { Part, Supply }
-import ./toy { Toy }
 import ./units { Microvolts, step_micros }
 
 const bytes_per_piece = 1 << 14
+const steps_per_batch = 1024
 
-// Writes the log in pieces as the toy runs, and returns how it ended.
-pub fn write<E>(playback: playback.Playback, print: fn(Str) fails E) -> Outcome {
-  var log = EventLog {}
-  outcome = playback.run(
-    on_event: (event, step, toy) => {
-      log.add(event, step, toy)
-      if log.text.size >= bytes_per_piece { print(replace(edit log.text, "")) }
-    },
-    on_step: _ => {},
-  )
+pub data LostLog { cause: io.Error }
 
-  ending = "end    {describe(outcome.ending)}, after {log.resets.with_noun("reset", "resets")}"
-  print(log.text + log_line(outcome.steps, ending) + account(outcome.toy.supply))
-  outcome
+// `text` has the lines that haven't been printed yet. The log is closed once it's all printed, or
+// its reader has left.
+pub type EventLog { text: Text = "", resets: Int = 0, started_at: Int = 0, is_closed: Bool = false }
+
+pub fn EventLog.new() -> EventLog { EventLog {} }
+
+pub fn EventLog.add(edit self, events: [Event]) {
+  for event in events {
+    description = match event.kind {
+      :start(voltage) => {
+        @started_at = event.step
+        "start  {volts(voltage)}"
+      }
+      :reset(voltage) => {
+        @resets += 1
+        "reset  {volts(voltage)}  after {seconds(event.step - @started_at)}"
+      }
+      :press(button, is_on) if is_on => "press  {button}"
+      :press(button, _) => "press  {button}, while the toy is off"
+    }
+
+    @text.add(log_line(event.step, description))
+  }
 }
 
-// `text` has the lines that haven't been printed yet.
-type EventLog { text: Text = "", resets: Int = 0, started_at: Int = 0 }
+pub fn EventLog.print_if_long(edit self) {
+  if @text.size >= bytes_per_piece { @print() }
+}
 
-fn EventLog.add(edit self, event: Event, step: Int, toy: Toy) {
-  description = match event {
-    :start => {
-      @started_at = step
-      "start  {volts(toy.voltage)}"
+// Plays whatever is left, for as long as anyone is reading, and prints how it ended.
+pub fn EventLog.finish(edit self, edit playback: Playback) {
+  var batch = Batch(steps_per_batch)
+  while not @is_closed {
+    if playback.ending() is some(ending) {
+      summary = "end    {describe(ending)}, after {@resets.with_noun("reset", "resets")}"
+      @text.add(log_line(playback.steps, summary) + account(playback.toy.supply))
+      @print()
+      @is_closed = true
+    } else {
+      playback.play(edit batch)
+      @add(batch.events)
+      @print_if_long()
     }
-    :reset => {
-      @resets += 1
-      "reset  {volts(toy.voltage)}  after {seconds(step - @started_at)}"
+  }
+}
+
+// A reader who leaves early isn't a failure, since someone who pipes the log to `head` still wants
+// the sound.
+fn EventLog.print(edit self) {
+  if not @is_closed {
+    io.write_stdout(@text) catch e {
+      if e.reason is not :closed { fail LostLog { cause: e } }
+      @is_closed = true
     }
-    :press(button) if toy.is_on => "press  {button}"
-    :press(button) => "press  {button}, while the toy is off"
   }
 
-  @text.add(log_line(step, description))
+  @text.clear()
 }
 
 fn log_line(step: Int, text: Str) -> Text { "{seconds(step).pad_start(12)}  {text}\n" }

@@ -4,10 +4,11 @@ import ./clock { Oscillator, Rate, nominal_rate }
 import ./motor { Motor }
 import ./rom { Rom }
 import ./sequencer { Level, Sequencer, full_level }
+import ./sound { Sound, speaker_peak }
 import ./supervisor { Thresholds }
 import ./supply { Microamps, Supply }
 import ./tune { LampCount }
-import ./units { Microvolts, steps_per_second }
+import ./units { Microvolts, full_voltage, samples_per_step, steps_per_second }
 
 const sleeping_microamps = 50
 const chip_ohms = 1500
@@ -92,6 +93,18 @@ pub fn Toy.step(edit self) {
   @supply.draw(:speaker, speaker_current(@voltage, @sequencer.loudness()))
   @supply.draw(:lamps, lamp_current(@voltage, @sequencer.lamps))
   @supply.draw(:motor, @motor.run(if @sequencer.is_motor_on { @voltage } else { 0 }))
+}
+
+// The sound of the step that it has just taken.
+pub fn Toy.sound(self) -> Sound {
+  Sound {
+    clock_phase: u16((@oscillator.phase - @rate * samples_per_step).floor_mod(clock.tick)),
+    rate: u16(@rate),
+    gain: u16(speaker_peak * @sequencer.loudness() * @voltage / (full_level * full_voltage)),
+    voice: @sequencer.voice,
+    pitch: u32(@sequencer.pitch),
+    motor_speed: @motor.speed(),
+  }
 }
 
 fn still_held(held_button: HeldButton?) -> HeldButton? {

@@ -1,7 +1,8 @@
 // The WAV format, for one channel of 16-bit samples.
 import ./units { sample_rate }
 
-const bytes_per_sample = 2
+pub const bytes_per_sample = 2
+pub const header_bytes = 44
 
 // The part of the header that's counted in the file's 32-bit size.
 const counted_header_bytes = 36

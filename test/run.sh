@@ -30,6 +30,11 @@ test "$(wc -c < carousel.wav)" -eq "$expected_size"
 "$PROGRAM" "$tunes/carousel.tune" -o again.wav | true
 cmp carousel.wav again.wav
 
+# A log that can't be written is a failure, and then no sound is saved.
+expect_exit 3 sh -c '"$@" > /dev/full' sh "$PROGRAM" "$tunes/carousel.tune" -o unlogged.wav
+expect_text err 'the log is incomplete'
+test ! -e unlogged.wav
+
 expect_exit 0 "$PROGRAM" "$tunes/raygun.tune" --press fire@1+9 --press siren@4+9 --cross 0:5
 expect_text out 'press  siren'
 

@@ -1,0 +1,25 @@
+// All that can be heard of one step. Every step's passes from the toy's core to the mixer's, so
+// it's kept to 16 bytes.
+import ./clock { nominal_rate }
+import ./tune { Voice, cycle }
+
+// These two peaks add up to less than a sample can hold, so nothing clips.
+pub const speaker_peak = 24_000
+const motor_peak = 4096
+
+// The faster the motor turns, the louder it is.
+const speed_per_gain = 100
+
+pub type Gain = u16 where it <= speaker_peak
+
+// The clock's phase is that at the step's start.
+pub data Sound {
+  clock_phase: u16 = 0,
+  rate: u16 where it <= nominal_rate = 0,
+  gain: Gain = 0,
+  voice: Voice = :square,
+  pitch: u32 where it < cycle / 4 = 0,
+  motor_speed: u32 where it <= motor_peak * speed_per_gain = 0,
+}
+
+pub inline fn Sound.motor_gain(self) -> i32 { i32(@motor_speed / speed_per_gain) }
