@@ -13,7 +13,8 @@ pub type Fill = Int where 0 <= it <= full
 const picocoulombs_per_microamp_hour = 3_600_000_000
 
 // In a rested battery, one part in this many is ready.
-const parts = 4
+const parts = 1 << parts_bits
+const parts_bits = 2
 
 // What each microamp-hour of capacity adds to one millionth of the ready store.
 const ready_grain = picocoulombs_per_microamp_hour / parts / full
@@ -70,6 +71,11 @@ pub fn Battery.rested_voltage(self) -> Microvolts {
   voltage_at(fill_of(@charge() / parts, @capacity))
 }
 
+// What that would be after it gave this much more.
+pub fn Battery.rested_voltage_after(self, given: Picocoulombs) -> Microvolts {
+  voltage_at(fill_of(max(@total - given, 0) / parts, @capacity))
+}
+
 // The internal resistance, which climbs with the fourth power of how empty the ready store is.
 pub fn Battery.milliohms(self) -> Int {
   claim 1000 * @fresh_resistance <= result <= 1000 * @fresh_resistance * flat_resistance_factor
@@ -85,8 +91,20 @@ pub inline fn Battery.seep(edit self) {
   claim @charge() == (old self).charge()
   claim @rested_voltage() == (old self).rested_voltage()
 
-  // Rounding up makes the stores come level in the end, so nothing waits for them forever.
-  @ready -= (@ready - @total / parts) >> recovery_bits
+  @ready = seeped(@total, @ready)
+}
+
+// What `seep` makes of the ready charge. The flow is rounded up, which makes the stores come level
+// in the end, so nothing waits for them forever.
+pub inline fn seeped(total: Int, ready: Int) -> Int {
+  ready - ((ready - (total >> parts_bits)) >> recovery_bits)
+}
+
+// The same battery at a later time.
+pub inline fn Battery.holding(self, total: Int, ready: Int) -> Battery {
+  require total <= @total, 0 <= ready <= total >> parts_bits
+
+  Battery { ..self, total, ready }
 }
 
 // Takes out the charge that's wanted, or all that's ready if that's less, and returns the amount.

@@ -6,11 +6,12 @@ pub const nominal_hertz = 36_000
 pub const max_ticks_per_step = nominal_hertz * samples_per_step / sample_rate
 
 // The accumulator counts in fractions of a tick. This is one whole tick.
-pub const tick = 1 << 16
+pub const tick = 1 << tick_bits
+const tick_bits = 16
 pub const nominal_rate = tick * nominal_hertz / sample_rate
 
 // The oscillator stops at this voltage.
-const stall_voltage = 1_000_000
+pub const stall_voltage = 1_000_000
 
 // How far the clock moves in one sample. It's less than a tick, so no sample holds two ticks.
 pub type Rate = Int where 0 <= it <= nominal_rate
@@ -37,12 +38,17 @@ pub type Oscillator { pub readonly phase: Phase = 0 }
 
 pub fn Oscillator.new() -> Oscillator { Oscillator {} }
 
+// How many times it would tick in the next step.
+pub fn Oscillator.ticks_at(self, rate: Rate) -> StepTicks {
+  (@phase + rate * samples_per_step) >> tick_bits
+}
+
 // Runs the clock for one step, and returns how many times it ticked.
 pub fn Oscillator.run(edit self, rate: Rate) -> StepTicks {
   // What's left of a tick is carried over, so none is lost or invented.
   claim result * tick + @phase == old @phase + rate * samples_per_step
 
   total = @phase + rate * samples_per_step
-  @phase = total % tick
-  total / tick
+  @phase = total & (tick - 1)
+  total >> tick_bits
 }

@@ -2,7 +2,6 @@
 
 pub type Numerator = Int where 1 <= it <= 1 << 16
 pub type Denominator = Int where 1 <= it <= 1 << 40
-pub type Amount = Int where -(1 << 44) <= it <= 1 << 44
 
 pub type Fraction {
   pub readonly numerator: Numerator,
@@ -27,7 +26,7 @@ pub inline fn Fraction.new(numerator: Numerator, denominator: Denominator) -> Fr
 }
 
 // This fraction of the amount, rounded up. A negative amount counts as 0.
-pub inline fn Fraction.share_of(self, amount: Amount) -> Int {
+pub inline fn Fraction.share_of(self, amount: Int) -> Int {
   claim result == (max(amount, 0) * @numerator).ceil_div(@denominator)
 
   if amount <= 0 { return 0 }

@@ -26,16 +26,23 @@ pub type Motor {
 pub fn Motor.new() -> Motor { Motor {} }
 
 // How far the angle moves in one sample.
-pub fn Motor.speed(self) -> u32 { u32(@back_emf / microvolts_per_speed) }
+pub fn Motor.speed(self) -> u32 { u32(@back_emf) / microvolts_per_speed }
+
+pub fn Motor.is_at_rest(self) -> Bool { @back_emf == 0 }
+
+// If this is false, it will still be turning after another step.
+pub fn Motor.is_about_to_stop(self) -> Bool {
+  @back_emf < (friction_microamps + cam_microamps) / inertia_microamps + 2 * microvolts_per_speed
+}
 
 // Runs for one step, and returns the current that it draws. With no voltage it coasts. Its driver
 // conducts only one way, so it never charges the capacitor.
-pub fn Motor.run(edit self, voltage: Microvolts) -> Microamps {
+pub inline fn Motor.run(edit self, voltage: Microvolts) -> Microamps {
   claim if voltage == 0 { result == 0 }
 
   @angle +%= @speed() * samples_per_step
   current = max(voltage - @back_emf, 0) / winding_ohms
-  load = friction_microamps + cam_load(@angle) + @back_emf / drag_ohms
+  load = friction_microamps + cam_load(@angle) + Int(u32(@back_emf) / drag_ohms)
 
   // Friction can stop it, but can't turn it backward.
   @back_emf = max(@back_emf + (current - load) / inertia_microamps, 0)

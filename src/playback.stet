@@ -47,10 +47,11 @@ pub fn Playback.play(edit self, edit batch: Batch) {
     }
 
     was_on = @toy.is_on
-    @toy.step()
-    batch.sounds[batch.steps] = @toy.sound()
-    batch.steps += 1
-    @steps += 1
+    until = min(@max_steps, @schedule.next_step() else @max_steps)
+    room = min(until - @steps, batch.sounds.size - batch.steps)
+    steps = @toy.run(edit batch.sounds[batch.steps..batch.steps + room])
+    batch.steps += steps
+    @steps += steps
     if @toy.is_on != was_on {
       kind: EventKind = if @toy.is_on { :start(@toy.voltage) } else { :reset(@toy.voltage) }
       batch.events.push(Event { step: @steps - 1, kind })

@@ -1,5 +1,7 @@
+import sim
 import ./battery { Battery, Condition }
-import ./samples { greedy_tune, strong, toy_with }
+import ./presses { Press }
+import ./samples { any_twins, expect_same_state, greedy_tune, strong, toy_with }
 import ./supervisor { Thresholds }
 import ./supply { Supply }
 
@@ -23,4 +25,36 @@ test "a decline comes to an end, even with thresholds at their extremes" {
   rom = toy_with(greedy_tune, strong).rom
   toy = Toy(rom, Thresholds { low, high }, Supply(battery, 47))
   expect play(toy, 1_000_000).ending() == :dead
+}
+
+test "any playback has the plain model's events and ending" (batch_size: u8) {
+  var (toy, plain) = any_twins()
+  texts = ["a@0.{Sim.below(1000)}", "b@0.{Sim.below(100)}+0.{1 + Sim.below(999)}", "a@0+0.001"]
+  presses = texts[..Sim.below(4)].map(text => Press.read(text) else panic("it's a press"))
+  var schedule = Schedule(presses, toy.rom.tune), batch = Batch(1 + 4 * Int(batch_size))
+  var playback = Playback { toy, schedule, max_steps: Sim.below(5000) }, events = List<Event>()
+  while playback.ending() is none {
+    playback.play(edit batch)
+    events.extend(batch.events)
+  }
+
+  var expected = List<Event>(), step = 0
+  while step < playback.max_steps {
+    is_over = plain.is_dead() or (plain.chip.is_asleep and schedule.is_empty())
+    if is_over and plain.motor_speed() == 0 { break }
+
+    was_on = plain.is_on
+    while schedule.take_due(step) is some(due) {
+      plain.press(due.address)
+      expected.push(Event { step, kind: :press(due.press.button, was_on) })
+    }
+
+    plain.step()
+    if plain.is_on and not was_on { expected.push(Event { step, kind: :start(plain.voltage) }) }
+    if was_on and not plain.is_on { expected.push(Event { step, kind: :reset(plain.voltage) }) }
+    step += 1
+  }
+
+  expect playback.steps == step and events == expected
+  expect_same_state(playback.toy, plain)
 }

@@ -44,6 +44,8 @@ pub fn Schedule.new(presses: [Press], tune: Tune) -> Schedule {
 
 pub fn Schedule.is_empty(self) -> Bool { @queue.is_empty() }
 
+pub fn Schedule.next_step(self) -> Int? { @queue.peek()?.step }
+
 // Returns the next press that's due by this step. One that repeats is queued again.
 pub inline fn Schedule.take_due(edit self, step: Int) -> DuePress? {
   if (try @queue.peek()).step > step { return none }

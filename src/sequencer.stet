@@ -6,6 +6,9 @@ import ./tune { Fade, Instruction, LampCount, Note, Pitch, Voice, Volume, max_vo
 pub const full_level = 1 << 16
 pub type Level = Int where 0 <= it <= full_level
 
+// How much of the envelope is lost at each tick, in 2^14ths.
+type Loss = Int where 0 <= it <= 4
+
 // What an instruction takes if it has no length of its own.
 const fetch_ticks = max_ticks_per_step
 
@@ -15,7 +18,7 @@ pub type Sequencer {
   ticks_left: Int = fetch_ticks,
   slide: Note? = none,
   envelope: Level = 0,
-  fade: Fade = :slow,
+  fade: Loss = loss_per_tick(:slow),
   volume: Volume = max_volume,
   pub readonly voice: Voice = :square,
   pub readonly pitch: Pitch = 0,
@@ -37,24 +40,34 @@ pub fn Sequencer.new() -> Sequencer {
 pub fn Sequencer.starting_at(address: u16) -> Sequencer { Sequencer { next_address: address } }
 
 // How hard the speaker is driven.
-pub fn Sequencer.loudness(self) -> Level { @envelope * @volume / max_volume }
+pub fn Sequencer.loudness(self) -> Level { Int(u32(@envelope * @volume) / max_volume) }
 
 pub fn Sequencer.run(edit self, ticks: StepTicks, rom: Rom) {
-  if @is_asleep { return }
+  if @is_asleep or @hold(ticks) { return }
 
   @envelope = faded(@envelope, @fade, ticks)
-  if ticks < @ticks_left {
-    @ticks_left -= ticks
-  } else {
-    spare_ticks = ticks - @ticks_left
-    instruction = rom.read(@next_address)
-    @next_address +%= 1
-    @execute(instruction)
+  spare_ticks = ticks - @ticks_left
+  instruction = rom.read(@next_address)
+  @next_address +%= 1
+  @execute(instruction)
 
-    // The spare ticks count toward this instruction, so the tempo doesn't drift.
-    @ticks_left -= spare_ticks
-  }
+  // The spare ticks count toward this instruction, so the tempo doesn't drift.
+  @ticks_left -= spare_ticks
+  @follow_slide()
+}
 
+// Carries on with the present instruction. If that would finish it, this does nothing and returns
+// false.
+pub inline fn Sequencer.hold(edit self, ticks: StepTicks) -> Bool {
+  if ticks >= @ticks_left { return false }
+
+  @envelope = faded(@envelope, @fade, ticks)
+  @ticks_left -= ticks
+  @follow_slide()
+  true
+}
+
+inline fn Sequencer.follow_slide(edit self) {
   if @slide is some(note) {
     @pitch = note.to + (note.from - note.to) * @ticks_left / note.length
   }
@@ -72,7 +85,7 @@ fn Sequencer.execute(edit self, instruction: Instruction) {
     }
     :rest(_) => @envelope = 0
     :voice(voice) => @voice = voice
-    :fade(fade) => @fade = fade
+    :fade(fade) => @fade = loss_per_tick(fade)
     :volume(volume) => @volume = volume
     :lamps(count) => @lamps = count
     :motor(is_on) => @is_motor_on = is_on
@@ -90,10 +103,12 @@ fn length_of(instruction: Instruction) -> Int {
 }
 
 // The time constants are in ticks, so notes ring for longer as the clock slows.
-fn faded(envelope: Level, fade: Fade, ticks: StepTicks) -> Level {
-  match fade {
-    :off => envelope
-    :slow => envelope - (envelope * ticks).ceil_div(1 << 14)
-    :fast => envelope - (envelope * ticks).ceil_div(1 << 12)
-  }
+inline fn faded(envelope: Level, loss: Loss, ticks: StepTicks) -> Level {
+  (envelope * ((1 << 14) - loss * ticks)) >> 14
+}
+
+table loss_per_tick(fade: Fade) -> Loss {
+  :off  => 0
+  :slow => 1
+  :fast => 4
 }

@@ -11,6 +11,13 @@ pub type Microamps = Int where 0 <= it <= 1_000_000
 
 pub type Part = chip | speaker | lamps | motor
 
+pub data Loads {
+  chip: Microamps = 0,
+  speaker: Microamps = 0,
+  lamps: Microamps = 0,
+  motor: Microamps = 0,
+}
+
 pub type Supply {
   pub readonly microfarads: Microfarads,
   pub readonly initial: Picocoulombs,
@@ -48,11 +55,16 @@ pub fn Supply.drawn_by(self, part: Part) -> Picocoulombs { @bills[Int(part)] }
 pub inline fn Supply.voltage(self) -> Microvolts {
   claim result == @capacitor / @microfarads
 
-  Int(u64(@capacitor).mul_high(@per_microfarad))
+  voltage_of(@capacitor, @per_microfarad)
 }
 
 // The toy will never see more than this, however long it rests.
 pub fn Supply.best_voltage(self) -> Microvolts { max(@voltage(), @battery.rested_voltage()) }
+
+// If this is true, `best_voltage` stays at least this high for as long as nothing is drawn.
+pub fn Supply.is_sure_to_reach(self, voltage: Microvolts) -> Bool {
+  @battery.rested_voltage_after(max(voltage * @microfarads - @capacitor, 0)) >= voltage
+}
 
 // Lets the battery recover, and fill the capacitor through its own resistance, for one step.
 pub inline fn Supply.recharge(edit self) {
@@ -61,7 +73,7 @@ pub inline fn Supply.recharge(edit self) {
   claim @best_voltage() <= (old self).best_voltage()
 
   @battery.seep()
-  if not @inflow.suits(@battery) { @inflow.update(@battery, @microfarads) }
+  if not @inflow.suits(@battery.ready) { @inflow.update(@battery, @microfarads) }
 
   // Nothing flows back into the battery. The share is rounded up, so that the capacitor reaches the
   // battery's voltage in the end.
@@ -84,6 +96,49 @@ pub fn Supply.draw(edit self, part: Part, current: Microamps) {
   @bills[Int(part)] += charge
 }
 
+// Takes up to `max_steps` steps, and returns how many. Each recharges, and then draws what `demand`
+// asks for, given the step's number and the voltage. The capacitor has to be able to pay for that.
+// It stops short of a step for which `demand` returns none, or that the battery can't keep up with.
+//
+// This is the program's busiest loop, so it works on bare numbers and does the books at the end.
+pub inline fn Supply.feed(
+  edit self,
+  max_steps: Size,
+  demand: fn(Size, Microvolts) -> Loads?,
+) -> Size {
+  var total: Int = @battery.charge(), ready: Int = @battery.ready, capacitor: Int = @capacitor
+  var chip = 0, speaker = 0, lamps = 0, motor = 0, steps: Size = 0
+  while steps < max_steps {
+    seeped = battery.seeped(total, ready)
+    if not @inflow.suits(seeped) {
+      @inflow.update(@battery.holding(total, seeped), @microfarads)
+    }
+
+    flow = @inflow.fraction.share_of(@inflow.level - capacitor)
+    if flow > seeped { break }
+
+    recharged = capacitor + flow
+    loads = demand(steps, voltage_of(recharged, @per_microfarad)) else break
+    total -= flow
+    ready = seeped - flow
+    capacitor = recharged - (loads.lamps + loads.motor + loads.chip + loads.speaker) * step_micros
+    chip += loads.chip
+    speaker += loads.speaker
+    lamps += loads.lamps
+    motor += loads.motor
+    steps += 1
+  }
+
+  @battery = @battery.holding(total, ready)
+  @capacitor = capacitor
+  for part, microamps in [chip, speaker, lamps, motor] { @bills[part] += microamps * step_micros }
+  steps
+}
+
+inline fn voltage_of(charge: Int, per_microfarad: u64) -> Microvolts {
+  Int(u64(charge).mul_high(per_microfarad))
+}
+
 // How the battery fills the capacitor: each step makes up a fraction of what it lacks of `level`.
 // That's slow to work out and seldom changes, so it's kept while the ready charge stays in a range.
 type Inflow { lowest_ready: Int, ready_limit: Int, level: Picocoulombs, fraction: Fraction }
@@ -94,9 +149,7 @@ fn Inflow.new(battery: Battery, microfarads: Microfarads) -> Inflow {
   inflow
 }
 
-inline fn Inflow.suits(self, battery: Battery) -> Bool {
-  @lowest_ready <= battery.ready < @ready_limit
-}
+inline fn Inflow.suits(self, ready: Int) -> Bool { @lowest_ready <= ready < @ready_limit }
 
 inline fn Inflow.update(edit self, battery: Battery, microfarads: Microfarads) {
   (@lowest_ready, @ready_limit) = battery.steady_range()

@@ -1,19 +1,16 @@
 // The whole circuit. Voltage sets the clock, the clock drives the sequencer, the sequencer switches
 // the loads, and the loads pull the voltage down.
-import ./clock { Oscillator, Rate, nominal_rate }
+part stretches
+
+import ./clock { Oscillator, Rate, StepTicks }
+import ./currents
 import ./motor { Motor }
 import ./rom { Rom }
 import ./sequencer { Level, Sequencer, full_level }
-import ./sound { Sound, speaker_peak }
+import ./sound { Gain, Sound, speaker_peak }
 import ./supervisor { Thresholds }
-import ./supply { Microamps, Supply }
-import ./tune { LampCount }
+import ./supply { Loads, Supply }
 import ./units { Microvolts, full_voltage, samples_per_step, steps_per_second }
-
-const sleeping_microamps = 50
-const chip_ohms = 1500
-const speaker_ohms = 100
-const lamp_ohms = 400
 
 // A finger stays down for a tenth of a second, so a chip that starts in that time still sees it.
 const press_steps = steps_per_second / 10
@@ -79,7 +76,7 @@ pub fn Toy.step(edit self) {
   if not @is_on {
     @rate = 0
     @sequencer = Sequencer()
-    @held_button = still_held(@held_button)
+    @held_button = still_held(@held_button, 1)
     _ = @motor.run(0)
     return
   }
@@ -89,9 +86,12 @@ pub fn Toy.step(edit self) {
   @rate = clock.rate_at(@voltage)
   @sequencer.run(@oscillator.run(@rate), @rom)
 
-  @supply.draw(:chip, chip_current(@voltage, if @sequencer.is_asleep { 0 } else { @rate }))
-  @supply.draw(:speaker, speaker_current(@voltage, @sequencer.loudness()))
-  @supply.draw(:lamps, lamp_current(@voltage, @sequencer.lamps))
+  @supply.draw(
+    :chip,
+    if @sequencer.is_asleep { currents.sleeping_chip } else { currents.running_chip(@voltage) },
+  )
+  @supply.draw(:speaker, currents.speaker(@voltage, @sequencer.loudness()))
+  @supply.draw(:lamps, currents.lamps(@voltage, @sequencer.lamps))
   @supply.draw(:motor, @motor.run(if @sequencer.is_motor_on { @voltage } else { 0 }))
 }
 
@@ -100,29 +100,22 @@ pub fn Toy.sound(self) -> Sound {
   Sound {
     clock_phase: u16((@oscillator.phase - @rate * samples_per_step).floor_mod(clock.tick)),
     rate: u16(@rate),
-    gain: u16(speaker_peak * @sequencer.loudness() * @voltage / (full_level * full_voltage)),
+    gain: gain_at(@voltage, @sequencer.loudness()),
     voice: @sequencer.voice,
     pitch: u32(@sequencer.pitch),
     motor_speed: @motor.speed(),
   }
 }
 
-fn still_held(held_button: HeldButton?) -> HeldButton? {
+inline fn gain_at(voltage: Microvolts, loudness: Level) -> Gain {
+  u16(voltage * loudness / (full_level * full_voltage / speaker_peak))
+}
+
+fn still_held(held_button: HeldButton?, steps: Size) -> HeldButton? {
   button = try held_button
-  if button.steps_left > 1 {
-    HeldButton { ..button, steps_left: button.steps_left - 1 }
+  if button.steps_left > steps {
+    HeldButton { ..button, steps_left: button.steps_left - steps }
   } else {
     none
   }
 }
-
-// Like any CMOS logic, the chip draws more the faster it switches.
-fn chip_current(voltage: Microvolts, rate: Rate) -> Microamps {
-  sleeping_microamps + voltage * rate / (nominal_rate * chip_ohms)
-}
-
-fn speaker_current(voltage: Microvolts, loudness: Level) -> Microamps {
-  voltage * loudness / (full_level * speaker_ohms)
-}
-
-fn lamp_current(voltage: Microvolts, lit: LampCount) -> Microamps { voltage * lit / lamp_ohms }

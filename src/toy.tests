@@ -1,3 +1,4 @@
+import sim
 import ./battery { Battery, Condition }
 import ./samples { any_twins, expect_same_state, greedy_tune, strong, toy_with, weak }
 import ./supply { Microfarads, Part }
@@ -55,9 +56,9 @@ test "a weak toy restarts from the top again and again, and then stays dead" {
 test "the smallest capacitor can carry the heaviest load for a step" {
   voltage = 4_500_000
   var motor = Motor()
-  heaviest = chip_current(voltage, nominal_rate)
-    + speaker_current(voltage, full_level)
-    + lamp_current(voltage, 3)
+  heaviest = currents.running_chip(voltage)
+    + currents.speaker(voltage, full_level)
+    + currents.lamps(voltage, 3)
     + motor.run(voltage)
   expect heaviest * units.step_micros < voltage * 47
 }
@@ -113,4 +114,34 @@ test "any toy takes the same steps as the plain model" (press_at: u8) {
     plain.step()
     expect_same_state(toy, plain)
   }
+}
+
+test "running in stretches gives the same steps and sounds, and stops at every change" (room: u8) {
+  var (toy, plain) = any_twins()
+  var stepped = copy toy, sounds = List.filled(1 + Int(room), Sound {}), steps = 0
+  while steps < 3000 {
+    if Sim.below(40) == 1 {
+      toy.press(3)
+      plain.press(3)
+      stepped.press(3)
+    }
+
+    before = outlook(toy)
+    count = toy.run(edit sounds)
+    for sound in sounds[..count] {
+      expect outlook(stepped) == before
+      stepped.step()
+      plain.step()
+      expect sound == stepped.sound() and sound.gain == plain.gain()
+    }
+
+    expect_same_state(toy, plain)
+    steps += count
+  }
+}
+
+// All that a playback looks at between steps.
+fn outlook(toy: Toy) -> [Bool; 4] {
+  is_idle = toy.sequencer.is_asleep or not toy.is_on
+  [toy.is_on, toy.sequencer.is_asleep, toy.is_dead(), is_idle and toy.motor.speed() == 0]
 }

@@ -1,0 +1,130 @@
+// Nearly all of a toy's steps come in long stretches in which it neither starts, resets nor fetches
+// an instruction. Each kind of stretch gets a loop of its own, with only the parts that are moving.
+part of toy
+
+// Does the same as calling `step` and `sound` for each of the first few sounds, and returns how
+// many. Only the last of those steps can switch the toy on or off, put it to sleep, leave it dead,
+// or stop the motor of a toy that isn't playing.
+pub fn Toy.run(edit self, edit sounds: [Sound]) -> Size {
+  require not sounds.is_empty()
+
+  is_steady = if @is_on {
+    @held_button is none and @voltage >= @lowest_steady_voltage()
+  } else {
+    @supply.is_sure_to_reach(@thresholds.high)
+  }
+
+  steps = if is_steady { @run_stretch(edit sounds[..sounds.size - 1]) } else { 0 }
+  @held_button = still_held(@held_button, steps)
+  @step()
+  sounds[steps] = @sound()
+  steps + 1
+}
+
+// Takes steps for as long as they're uneventful, and returns how many. It leaves `voltage` and
+// `rate` as they were, for the step after it to set.
+fn Toy.run_stretch(edit self, edit sounds: [Sound]) -> Size {
+  // Passing `is_turning` as a literal leaves the motor's code out of the loops that don't need it.
+  is_turning = @sequencer.is_motor_on or not @motor.is_at_rest()
+  match (@is_on, @sequencer.is_asleep, is_turning) {
+    (false, _, false) => @stay_off(edit sounds, is_turning: false)
+    (false, _, true) => @stay_off(edit sounds, is_turning: true)
+    (true, true, false) => @stay_asleep(edit sounds, is_turning: false)
+    (true, true, true) => @stay_asleep(edit sounds, is_turning: true)
+    (true, false, false) => @keep_playing(edit sounds, is_turning: false)
+    (true, false, true) => @keep_playing(edit sounds, is_turning: true)
+  }
+}
+
+// Above this the chip stays on, its clock runs, and even the smallest capacitor can pay for a step.
+fn Toy.lowest_steady_voltage(self) -> Microvolts { max(@thresholds.low, clock.stall_voltage) }
+
+inline fn Toy.stay_off(edit self, edit sounds: [Sound], is_turning: Bool) -> Size {
+  high = @thresholds.high
+  clock_phase = u16(@oscillator.phase)
+  var motor = @motor
+  steps = @supply.feed(sounds.size, (at, voltage) => {
+    if voltage >= high or (is_turning and motor.is_about_to_stop()) { return none }
+
+    sounds[at] = Sound { clock_phase, motor_speed: if is_turning { coast(edit motor) } else { 0 } }
+    Loads {}
+  })
+
+  @motor = motor
+  steps
+}
+
+inline fn Toy.stay_asleep(edit self, edit sounds: [Sound], is_turning: Bool) -> Size {
+  lowest = @lowest_steady_voltage()
+  var motor = @motor, oscillator = @oscillator
+  steps = @supply.feed(sounds.size, (at, voltage) => {
+    if voltage < lowest or (is_turning and motor.is_about_to_stop()) { return none }
+
+    rate = clock.rate_at(voltage)
+    motor_speed = if is_turning { coast(edit motor) } else { 0 }
+    sounds[at] = Sound { clock_phase: u16(oscillator.phase), rate: u16(rate), motor_speed }
+    _ = oscillator.run(rate)
+    Loads { chip: currents.sleeping_chip }
+  })
+
+  (@motor, @oscillator) = (motor, oscillator)
+  steps
+}
+
+// Returns its speed after a step with no power.
+inline fn coast(edit motor: Motor) -> u32 {
+  _ = motor.run(0)
+  motor.speed()
+}
+
+inline fn Toy.keep_playing(edit self, edit sounds: [Sound], is_turning: Bool) -> Size {
+  lowest = @lowest_steady_voltage()
+  var motor = @motor, oscillator = @oscillator, sequencer = @sequencer, rate: Rate = @rate
+  steps = @supply.feed(sounds.size, (at, voltage) => {
+    if voltage < lowest { return none }
+
+    likely_ticks = oscillator.ticks_at(rate)
+    rate = clock.rate_at(voltage)
+    ticks = corrected(likely_ticks, oscillator.ticks_at(rate))
+    if not sequencer.hold(ticks) { return none }
+
+    clock_phase = oscillator.phase
+    _ = oscillator.run(rate)
+    loudness = sequencer.loudness()
+    loads = Loads {
+      chip: currents.running_chip(voltage),
+      speaker: currents.speaker(voltage, loudness),
+      lamps: currents.lamps(voltage, sequencer.lamps),
+      motor: if is_turning {
+        motor.run(if sequencer.is_motor_on { voltage } else { 0 })
+      } else {
+        0
+      },
+    }
+
+    sounds[at] = Sound {
+      clock_phase: u16(clock_phase),
+      rate: u16(rate),
+      gain: gain_at(voltage, loudness),
+      voice: sequencer.voice,
+      pitch: u32(sequencer.pitch),
+      motor_speed: if is_turning { motor.speed() } else { 0 },
+    }
+
+    loads
+  })
+
+  (@motor, @oscillator, @sequencer) = (motor, oscillator, sequencer)
+  steps
+}
+
+// Returns `truth`. The processor predicts that the loop won't run, and so goes ahead with the guess
+// while the truth is still being worked out. An `if` would be compiled to a move that waits for it.
+inline fn corrected(guess: StepTicks, truth: StepTicks) -> StepTicks {
+  var ticks: StepTicks = guess
+  while ticks != truth {
+    if ticks < truth { ticks += 1 } else { ticks -= 1 }
+  }
+
+  ticks
+}
