@@ -4,97 +4,264 @@
 // moves the tone generator on. The speaker holds its level between ticks, so a slow clock sounds
 // coarse as well as low. A sample in which the clock ticks is the average of the two levels, by how
 // long each lasted, since snapping the tick to a sample would add a jitter that no toy has.
+//
+// Steps are rendered 32 at a time, one in each lane of a vector, and in 16 bits wherever that's
+// exact.
 import ./clock
-import ./sound { Gain, Sound }
+import ./sound { Gain, Sound, speed_per_gain }
+import ./tune { Voice }
 import ./units { samples_per_step }
+import ./wav { bytes_per_sample }
+
+pub const bytes_per_step = samples_per_step * bytes_per_sample
+
+const lanes = 32
+const group_samples = lanes * samples_per_step
+
+type Samples = [i16; group_samples]
 
 // The output of an 8-bit DAC.
-type Wave = i32 where -128 <= it <= 127
-
-pub type Samples = [i16; samples_per_step]
+type Wave = i16 where -128 <= it <= 127
 
 pub type Mixer { tone_phase: u32 = 0, gain: Gain = 0, motor_angle: u32 = 0 }
 
 pub fn Mixer.new() -> Mixer { Mixer {} }
 
-pub simd fn Mixer.render(edit self, sound: Sound) -> Samples {
-  var mix = [i32(0); samples_per_step]
-  if @gain > 0 or sound.gain > 0 {
-    mix = match sound.voice {
-      :square => @speaker(sound, square)
-      :pulse => @speaker(sound, pulse)
-      :triangle => @speaker(sound, triangle)
-      :saw => @speaker(sound, saw)
-      :noise => @speaker(sound, noise)
+// Some steps side by side. Each has its sound, and the mixer's state at its start.
+type Group {
+  clock_phase: [u16; lanes] = [0; lanes],
+  rate: [u16; lanes] = [0; lanes],
+  voice: [u16; lanes] = [0; lanes],
+  start_gain: [u16; lanes] = [0; lanes],
+  end_gain: [u16; lanes] = [0; lanes],
+  tone_phase: [u32; lanes] = [0; lanes],
+  pitch: [u32; lanes] = [0; lanes],
+  motor_angle: [u32; lanes] = [0; lanes],
+  motor_speed: [u32; lanes] = [0; lanes],
+}
+
+// Writes the samples as a WAV file has them.
+pub fn Mixer.render(edit self, sounds: [Sound], edit bytes: [u8]) {
+  require bytes.size == sounds.size * bytes_per_step
+
+  var group = Group {}, mix: Samples = [0; group_samples], spare: Samples = [0; group_samples]
+  for first in 0..sounds.size by lanes {
+    end = min(first + lanes, sounds.size)
+    edit out = bytes[first * bytes_per_step..end * bytes_per_step]
+    if @gain == 0 and sounds[first..end].all(sound => sound.is_blank()) {
+      out.fill(0)
+      continue
     }
+
+    @load(sounds[first..end], edit group)
+    group.render(edit mix, edit spare, edit out)
+  }
+}
+
+// `mix` and `spare` are scratch space. After an edit, see that `stet build -v` still lists a
+// version of this for AVX-512, which is over twice as fast.
+simd fn Group.render(self, edit mix: Samples, edit spare: Samples, edit bytes: [u8]) {
+  require bytes.size <= group_samples * bytes_per_sample
+
+  if any_bits(k => @start_gain[k] | @end_gain[k]) { @play_speaker(edit mix) } else { mix.fill(0) }
+  if any_bits(k => @motor_speed[k]) { @add_motor(edit mix) }
+  write_by_step(edit mix, edit spare, edit bytes)
+}
+
+// Puts the sounds in the group's first lanes, and moves on past them.
+inline fn Mixer.load(edit self, sounds: [Sound], edit group: Group) {
+  require sounds.size <= lanes
+
+  for k, sound in sounds {
+    group.clock_phase[k] = sound.clock_phase
+    group.rate[k] = sound.rate
+    group.voice[k] = code(sound.voice)
+    group.start_gain[k] = @gain
+    group.end_gain[k] = sound.gain
+    group.tone_phase[k] = @tone_phase
+    group.pitch[k] = sound.pitch
+    group.motor_angle[k] = @motor_angle
+    group.motor_speed[k] = sound.motor_speed
+
+    ticks = (u32(sound.clock_phase) + u32(sound.rate) * samples_per_step) / clock.tick
+    @tone_phase +%= ticks * sound.pitch
+    @gain = sound.gain
+    @motor_angle +%= sound.motor_speed * samples_per_step
+  }
+}
+
+// Whether this gives anything but 0 for some lane.
+inline fn any_bits(bits_in: fn(Size) -> u32) -> Bool {
+  var found: u32 = 0
+  for k in 0..lanes { found |= bits_in(k) }
+  found != 0
+}
+
+// Fills `mix` with every step's first sample, then every step's second, and so on.
+inline fn Group.play_speaker(self, edit mix: Samples) {
+  if any_bits(k => @voice[k] ^ @voice[0]) { return @play(edit mix, k => @voice[k]) }
+
+  // A constant leaves the other voices' code out of the loop.
+  match Voice.all[@voice[0]] {
+    :square => @play(edit mix, _ => code(:square))
+    :pulse => @play(edit mix, _ => code(:pulse))
+    :triangle => @play(edit mix, _ => code(:triangle))
+    :saw => @play(edit mix, _ => code(:saw))
+    :noise => @play(edit mix, _ => code(:noise))
+  }
+}
+
+inline fn Group.play(self, edit mix: Samples, voice_in: fn(Size) -> u16) {
+  var since_tick = @clock_phase, tone = Halves(k => @tone_phase[k])
+  pitch = Halves(k => @pitch[k])
+  reciprocal = Halves(k => reciprocal_of(@rate[k]))
+  var held = [i16(0); lanes], gain = [i16(0); lanes], gain_slope = [i16(0); lanes]
+  for k in 0..lanes {
+    held[k] = wave(voice_in(k), tone.high[k], tone.low[k])
+
+    // The gain moves to its new value across the step, which would otherwise buzz at the step rate.
+    gain[k] = i16(@start_gain[k])
+    gain_slope[k] = (i16(@end_gain[k]) - gain[k]) / samples_per_step
   }
 
-  if sound.motor_gain() > 0 {
-    for k in 0..samples_per_step {
-      angle = @motor_angle +% sound.motor_speed *% u32(k)
-      mix[k] += (motor_wave(angle) * sound.motor_gain()) >> 7
+  for sample in 0..samples_per_step {
+    var row = [i16(0); lanes]
+    for k in 0..lanes {
+      since_tick[k] +%= @rate[k]
+      has_ticked = since_tick[k] < @rate[k]
+      low = if has_ticked { tone.low[k] +% pitch.low[k] } else { tone.low[k] }
+      high = if has_ticked { tone.high[k] +% pitch.high[k] } else { tone.high[k] }
+      tone.high[k] = if low < tone.low[k] { high +% 1 } else { high }
+      tone.low[k] = low
+
+      // How many 256ths of this sample came after its tick. With no tick it's nonsense, but then
+      // the level hasn't changed.
+      share = since_tick[k] *% reciprocal.high[k]
+        +% high_half(u32(since_tick[k]) * u32(reciprocal.low[k]))
+      next = wave(voice_in(k), tone.high[k], tone.low[k])
+      level = held[k] *% 256 +% (next -% held[k]) *% i16.wrap(share)
+      held[k] = next
+      gain[k] +%= gain_slope[k]
+      row[k] = scaled(level, gain[k])
     }
+
+    for k in 0..lanes { mix[sample * lanes + k] = row[k] }
   }
-
-  ticks = (sound.clock_phase + Int(sound.rate) * samples_per_step) / clock.tick
-  @tone_phase +%= u32(ticks * sound.pitch)
-  @gain = sound.gain
-  @motor_angle +%= sound.motor_speed * samples_per_step
-
-  var samples = [i16(0); samples_per_step]
-  for k in 0..samples_per_step { samples[k] = i16(mix[k]) }
-  samples
 }
-
-// Works out each sample from the step's starting state alone, so that the loop becomes vector code.
-inline fn Mixer.speaker(self, sound: Sound, wave: fn(u32) -> Wave) -> [i32; samples_per_step] {
-  rate = u32(sound.rate)
-  pitch = u32(sound.pitch)
-  reciprocal = u32(1 << 24) / max(rate, 1)
-
-  // The gain moves to its new value across the step, which would otherwise buzz at the step rate.
-  gain_slope = (i32(sound.gain) - i32(@gain)) / samples_per_step
-
-  var levels = [i32(0); samples_per_step]
-  for k in 0..samples_per_step {
-    accumulator = u32(sound.clock_phase) + rate * u32(k + 1)
-    tone_phase = @tone_phase +% pitch *% (accumulator >> 16)
-    since_tick = accumulator & 0xFFFF
-
-    // How many 256ths of this sample came after the latest tick.
-    share = if since_tick < rate { i32((since_tick *% reciprocal) >> 16) } else { 256 }
-    before = wave(tone_phase -% pitch)
-    level = before * 256 + (wave(tone_phase) - before) * share
-    levels[k] = (level *% (i32(@gain) + gain_slope * i32(k + 1))) >> 15
-  }
-
-  levels
-}
-
-// Each wave takes a phase whose low 20 bits are its place in the cycle.
-fn square(phase: u32) -> Wave {
-  if place(phase) < 128 { 96 } else { -96 }
-}
-
-// The two levels average zero, so that a note doesn't begin with a thump.
-fn pulse(phase: u32) -> Wave {
-  if place(phase) < 64 { 126 } else { -42 }
-}
-
-fn triangle(phase: u32) -> Wave { 127 - i32((2 * place(phase) - 255).abs()) }
-
-fn saw(phase: u32) -> Wave { place(phase) - 128 }
-
-// A new random level, sixteen times a cycle.
-fn noise(phase: u32) -> Wave {
-  mixed = (phase >> 16) *% 0x9E37_79B1
-  i32(((mixed ^ (mixed >> 15)) *% 0x85EB_CA6B) >> 24) - 128
-}
-
-fn place(phase: u32) -> i32 { i32((phase >> 12) & 255) }
 
 // The whine of the gears, the buzz of the brushes, and some grit.
-fn motor_wave(angle: u32) -> i32 {
-  phase = angle >> 12
-  (2 * triangle(phase *% 150) + saw(phase *% 30) + noise(phase *% 90)) >> 2
+inline fn Group.add_motor(self, edit mix: Samples) {
+  var angle = @motor_angle, doubled_gain = [i16(0); lanes]
+  for k in 0..lanes { doubled_gain[k] = i16(@motor_speed[k] / speed_per_gain * 2) }
+
+  for sample in 0..samples_per_step {
+    var gears = [u16(0); lanes], brushes = [u16(0); lanes], grit = [u16(0); lanes]
+    for k in 0..lanes {
+      phase = angle[k] >> 12
+      angle[k] +%= @motor_speed[k]
+      gears[k] = high_half(phase *% (150 << 12))
+      brushes[k] = high_half(phase *% (30 << 12))
+      grit[k] = hash((phase *% 90) >> 16)
+    }
+
+    var row = [i16(0); lanes]
+    for k in 0..lanes {
+      level =
+        (2 * triangle(top_byte(gears[k])) + saw(top_byte(brushes[k])) + saw(top_byte(grit[k]))) >> 2
+      row[k] = i16((i32(level * 256) * i32(doubled_gain[k])) >> 16)
+    }
+
+    for k in 0..lanes { mix[sample * lanes + k] += row[k] }
+  }
+}
+
+// Writes out as many steps as there's room for, each with its samples together. A step's number is
+// the low five bits of an index into `mix`, and each pass moves one of them to the top.
+inline fn write_by_step(edit mix: Samples, edit spare: Samples, edit bytes: [u8]) {
+  require bytes.size <= group_samples * bytes_per_sample
+
+  for _ in 0..2 {
+    evens_then_odds(mix, edit spare)
+    evens_then_odds(spare, edit mix)
+  }
+
+  evens_then_odds(mix, edit spare)
+  for at in 0..bytes.size / bytes_per_sample {
+    bytes.store_le16(at * bytes_per_sample, u16.wrap(spare[at]))
+  }
+}
+
+inline fn evens_then_odds(from: Samples, edit to: Samples) {
+  half = group_samples / 2
+  for at in 0..half by lanes {
+    var evens = [i16(0); lanes], odds = [i16(0); lanes]
+    for k in 0..lanes {
+      (evens[k], odds[k]) = (from[2 * at + 2 * k], from[2 * at + 2 * k + 1])
+    }
+
+    for k in 0..lanes { to[at + k] = evens[k] }
+    for k in 0..lanes { to[half + at + k] = odds[k] }
+  }
+}
+
+// A 32-bit number for each lane, as two rows of 16 bits.
+type Halves { high: [u16; lanes], low: [u16; lanes] }
+
+inline fn Halves.new(number: fn(Size) -> u32) -> Halves {
+  var high = [u16(0); lanes], low = [u16(0); lanes]
+  for k in 0..lanes {
+    whole = number(k)
+    (high[k], low[k]) = (high_half(whole), u16.wrap(whole))
+  }
+
+  Halves { high, low }
+}
+
+inline fn high_half(number: u32) -> u16 { u16(number >> 16) }
+
+inline fn top_byte(number: u16) -> Place { i16(number >> 8) }
+
+// 2^24 / rate, rounded down. Vectors can only divide floats, whose rounding never reaches the next
+// whole number here.
+inline fn reciprocal_of(rate: u16) -> u32 {
+  u32((F32(1 << 24) / F32(max(rate, 1))).to_int_clamped(0, 1 << 24))
+}
+
+// level * gain / 2^15, from the product's two halves.
+inline fn scaled(level: i16, gain: i16) -> i16 {
+  high = i16((i32(level) * i32(gain)) >> 16)
+  (high <<% 1) | i16(u16.wrap(level *% gain) >> 15)
+}
+
+// A voice as a lane holds it.
+inline fn code(voice: Voice) -> u16 { u16(Int(voice)) }
+
+// How many 256ths of its cycle a wave has been through.
+type Place = i16 where 0 <= it <= 255
+
+// Takes the two halves of a phase, whose low 20 bits go around once a cycle.
+inline fn wave(voice: u16, high: u16, low: u16) -> Wave {
+  place = i16(((high & 15) << 4) | (low >> 12))
+  if voice == code(:square) {
+    if (high & 8) == 0 { 96 } else { -96 }
+  } else if voice == code(:pulse) {
+    // The two levels average zero, so that a note doesn't begin with a thump.
+    if (high & 12) == 0 { 126 } else { -42 }
+  } else if voice == code(:triangle) {
+    triangle(place)
+  } else if voice == code(:saw) {
+    saw(place)
+  } else {
+    // A new random level, sixteen times a cycle.
+    saw(top_byte(hash(high)))
+  }
+}
+
+inline fn triangle(place: Place) -> Wave { 127 - i16((2 * place - 255).abs()) }
+
+inline fn saw(place: Place) -> Wave { place - 128 }
+
+inline fn hash(number: u32) -> u16 {
+  mixed = number *% 0x9E37_79B1
+  high_half((mixed ^ (mixed >> 15)) *% 0x85EB_CA6B)
 }

@@ -30,41 +30,93 @@ fn PlainMixer.render(edit self, sound: Sound) -> List<i16> {
 
 fn PlainMixer.dac(self, voice: Voice) -> Int {
   match voice {
-    :square => square(@tone_phase)
-    :pulse => pulse(@tone_phase)
-    :triangle => triangle(@tone_phase)
-    :saw => saw(@tone_phase)
-    :noise => noise(@tone_phase)
+    :square => plain_square(@tone_phase)
+    :pulse => plain_pulse(@tone_phase)
+    :triangle => plain_triangle(@tone_phase)
+    :saw => plain_saw(@tone_phase)
+    :noise => plain_noise(@tone_phase)
   }
+}
+
+// Each wave takes a phase whose low 20 bits are its place in the cycle.
+fn plain_square(phase: u32) -> i32 {
+  if place(phase) < 128 { 96 } else { -96 }
+}
+
+fn plain_pulse(phase: u32) -> i32 {
+  if place(phase) < 64 { 126 } else { -42 }
+}
+
+fn plain_triangle(phase: u32) -> i32 { 127 - i32((2 * place(phase) - 255).abs()) }
+
+fn plain_saw(phase: u32) -> i32 { place(phase) - 128 }
+
+// A new random level, sixteen times a cycle.
+fn plain_noise(phase: u32) -> i32 {
+  mixed = (phase >> 16) *% 0x9E37_79B1
+  i32(((mixed ^ (mixed >> 15)) *% 0x85EB_CA6B) >> 24) - 128
+}
+
+fn place(phase: u32) -> i32 { i32((phase >> 12) & 255) }
+
+// The whine of the gears, the buzz of the brushes, and some grit.
+fn motor_wave(angle: u32) -> i32 {
+  phase = angle >> 12
+  (2 * plain_triangle(phase *% 150) + plain_saw(phase *% 30) + plain_noise(phase *% 90)) >> 2
+}
+
+fn Mixer.samples(edit self, sounds: [Sound]) -> List<i16> {
+  var bytes = List.filled(sounds.size * 48, u8(0xAA))
+  @render(sounds, edit bytes)
+  List.filled_by(sounds.size * 24, at => i16.wrap(bytes.load_le16(2 * at)))
+}
+
+fn PlainMixer.samples(edit self, sounds: [Sound]) -> List<i16> {
+  sounds.flat_map(sound => @render(sound))
 }
 
 test "the mixer matches the plain version" (tone_phase: u32, sounds: List<Sound>) {
   var mixer = Mixer { tone_phase }, plain = PlainMixer { tone_phase }
-  for sound in sounds { expect mixer.render(sound)[..] == plain.render(sound)[..] }
+  for sound in sounds { expect mixer.samples([sound]) == plain.render(sound) }
+  expect mixer.samples(sounds) == plain.samples(sounds)
+
+  // Whole groups in one voice have loops of their own.
+  if sounds.is_empty() { return }
+  for voice in Voice.all {
+    alike = List.filled_by(70, at => Sound { ..sounds[at % sounds.size], voice })
+    expect mixer.samples(alike) == plain.samples(alike)
+  }
 }
 
 test "it matches through a toy's decline, and no tick is lost between steps" {
   var toy = toy_with("voice {each(Voice.all)}\n{greedy_tune}", weak)
-  var mixer = Mixer(), plain = PlainMixer {}, accumulator = 0
+  var mixer = Mixer(), plain = PlainMixer {}, accumulator = 0, sounds = List<Sound>()
   for _ in 0..3000 {
     toy.step()
     sound = toy.sound()
-    expect sound.clock_phase == accumulator and mixer.motor_angle == toy.motor.angle
-    expect mixer.render(sound)[..] == plain.render(sound)[..]
+    expect sound.clock_phase == accumulator
     accumulator = (accumulator + 24 * Int(sound.rate)) % 65_536
+    sounds.push(sound)
   }
+
+  expect mixer.samples(sounds) == plain.samples(sounds)
+  toy.step()
+  expect mixer.motor_angle == toy.motor.angle
+}
+
+test "every rate's reciprocal is exact" {
+  for rate in 1..=clock.nominal_rate { expect reciprocal_of(u16(rate)) == (1 << 24) / rate }
 }
 
 // Returns one second of audio, from after the toy has settled.
 fn listen(source: Str, condition: Condition) -> List<i16> {
-  var toy = toy_with(source, condition), mixer = Mixer(), audio = List<i16>()
-  for step in 0..3000 {
+  var toy = toy_with(source, condition), mixer = Mixer(), sounds = List<Sound>()
+  for _ in 0..3000 {
     toy.step()
-    samples = mixer.render(toy.sound())
-    if step >= 1000 { audio.extend(samples) }
+    sounds.push(toy.sound())
   }
 
-  audio
+  copy mixer.samples(sounds)[24_000..]
 }
 
 fn cycles_in(audio: [i16]) -> Int {

@@ -1,5 +1,5 @@
 // Records a playback as a WAV file, a batch at a time, so that hours of it need no more memory.
-import ./mixer { Mixer }
+import ./mixer { Mixer, bytes_per_step }
 import ./playback { Batch, Playback }
 import ./report { EventLog }
 import ./units { samples_per_step }
@@ -14,16 +14,19 @@ const steps_per_batch = 4096
 pub fn write<E>(edit playback: Playback, edit log: EventLog, write_at: fn(Size, [u8]) fails E) {
   write_at(0, wav.header(0))
 
-  var mixer = Mixer(), batch = Batch(steps_per_batch), piece = List<i16>(), at = wav.header_bytes
+  var mixer = Mixer()
+  var batch = Batch(steps_per_batch)
+  var piece = List.filled(steps_per_batch * bytes_per_step, u8(0))
+  var at = wav.header_bytes
   while playback.ending() is none {
     playback.play(edit batch)
     log.add(batch.events)
     log.print_if_long()
 
-    piece.clear()
-    for sound in batch.heard() { piece.extend(mixer.render(sound)) }
-    write_at(at, wav.encode(piece))
-    at += piece.size * wav.bytes_per_sample
+    size = batch.heard().size * bytes_per_step
+    mixer.render(batch.heard(), edit piece[..size])
+    write_at(at, piece[..size])
+    at += size
   }
 
   log.finish(edit playback)

@@ -8,7 +8,7 @@ pub const speaker_peak = 24_000
 const motor_peak = 4096
 
 // The faster the motor turns, the louder it is.
-const speed_per_gain = 100
+pub const speed_per_gain = 100
 
 pub type Gain = u16 where it <= speaker_peak
 
@@ -22,4 +22,5 @@ pub data Sound {
   motor_speed: u32 where it <= motor_peak * speed_per_gain = 0,
 }
 
-pub inline fn Sound.motor_gain(self) -> i32 { i32(@motor_speed / speed_per_gain) }
+// Whether it's silent, and moves neither the tone nor the motor on.
+pub inline fn Sound.is_blank(self) -> Bool { (u32(@gain) | @pitch | @motor_speed) == 0 }

@@ -27,15 +27,7 @@ pub fn header(sample_count: SampleCount) -> List<u8> {
   bytes
 }
 
-pub fn encode(samples: [i16]) -> List<u8> {
-  var bytes = List.filled(samples.size * bytes_per_sample, u8(0))
-  for at, sample in samples { bytes.store_le16(at * bytes_per_sample, u16.wrap(sample)) }
-  bytes
-}
-
 test "the header of the longest file has the largest size that fits" {
   expect header(max_samples).size == 44
   expect header(max_samples).le32(4) == 0xFFFF_FFFE
 }
-
-expect encode([1, -2, 0x1234]) == [1, 0, 0xFE, 0xFF, 0x34, 0x12]
