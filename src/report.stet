@@ -2,7 +2,7 @@
 import io
 import ./playback { Batch, Ending, Event, Playback }
 import ./supply { Part, Supply }
-import ./units { Microvolts, step_micros }
+import ./units { Microvolts, step_micros, steps_per_second }
 
 const bytes_per_piece = 1 << 14
 const steps_per_batch = 1024
@@ -11,26 +11,39 @@ pub data LostLog { cause: io.Error }
 
 // `text` has the lines that haven't been printed yet. The log is closed once it's all printed, or
 // its reader has left.
-pub type EventLog { text: Text = "", resets: Int = 0, started_at: Int = 0, is_closed: Bool = false }
+pub type EventLog {
+  text: List<u8> = [],
+  resets: Int = 0,
+  started_at: Int = 0,
+  is_closed: Bool = false,
+}
 
 pub fn EventLog.new() -> EventLog { EventLog {} }
 
 pub fn EventLog.add(edit self, events: [Event]) {
   for event in events {
-    description = match event.kind {
+    begin_line(edit @text, event.step)
+    match event.kind {
       :start(voltage) => {
         @started_at = event.step
-        "start  {volts(voltage)}"
+        @text.extend("start  ")
+        add_volts(edit @text, voltage)
       }
       :reset(voltage) => {
         @resets += 1
-        "reset  {volts(voltage)}  after {seconds(event.step - @started_at)}"
+        @text.extend("reset  ")
+        add_volts(edit @text, voltage)
+        @text.extend("  after ")
+        add_seconds(edit @text, event.step - @started_at)
       }
-      :press(button, is_on) if is_on => "press  {button}"
-      :press(button, _) => "press  {button}, while the toy is off"
+      :press(button, is_on) => {
+        @text.extend("press  ")
+        @text.extend(button)
+        if not is_on { @text.extend(", while the toy is off") }
+      }
     }
 
-    @text.add(log_line(event.step, description))
+    @text.push('\n')
   }
 }
 
@@ -43,8 +56,9 @@ pub fn EventLog.finish(edit self, edit playback: Playback) {
   var batch = Batch(steps_per_batch)
   while not @is_closed {
     if playback.ending() is some(ending) {
-      summary = "end    {describe(ending)}, after {@resets.with_noun("reset", "resets")}"
-      @text.add(log_line(playback.steps, summary) + account(playback.toy.supply))
+      summary = "end    {describe(ending)}, after {@resets.with_noun("reset", "resets")}\n"
+      begin_line(edit @text, playback.steps)
+      @text.extend(summary + account(playback.toy.supply))
       @print()
       @is_closed = true
     } else {
@@ -68,7 +82,15 @@ fn EventLog.print(edit self) {
   @text.clear()
 }
 
-fn log_line(step: Int, text: Str) -> Text { "{seconds(step).pad_start(12)}  {text}\n" }
+// The time lines up for the first 100,000 seconds.
+inline fn begin_line(edit text: List<u8>, step: Size) {
+  for seconds in [10, 100, 1000, 10_000] {
+    if step < seconds * steps_per_second { text.push(' ') }
+  }
+
+  add_seconds(edit text, step)
+  text.extend("  ")
+}
 
 table describe(ending: Ending) -> Str {
   :dead        => "the battery is dead"
@@ -92,12 +114,24 @@ fn account_line(name: Str, charge: Int) -> Text {
   "  {name.pad_end(18)}{charge.with_commas().pad_start(23)}\n"
 }
 
-fn seconds(steps: Int) -> Text {
-  micros = steps * step_micros
-  "{micros / 1_000_000}.{(micros % 1_000_000 / 100).zero_pad(4)} s"
+inline fn add_seconds(edit text: List<u8>, steps: Size) {
+  text.extend_number(steps / steps_per_second, 10)
+  rest = u32(steps % steps_per_second * step_micros / 100)
+  text.extend(['.', digit(rest, 1000), digit(rest, 100), digit(rest, 10), digit(rest, 1), ' ', 's'])
 }
 
 // This rounds down, so a reset never seems to have happened at the threshold itself.
-fn volts(voltage: Microvolts) -> Text {
-  "{voltage / 1_000_000}.{(voltage % 1_000_000 / 1000).zero_pad(3)} V"
+inline fn add_volts(edit text: List<u8>, voltage: Microvolts) {
+  millivolts = u32(voltage) / 1000
+  text.extend([
+    digit(millivolts, 1000),
+    '.',
+    digit(millivolts, 100),
+    digit(millivolts, 10),
+    digit(millivolts, 1),
+    ' ',
+    'V',
+  ])
 }
+
+inline fn digit(number: u32, place: u32) -> u8 { '0' + u8(number / place % 10) }
