@@ -3,12 +3,12 @@ import io
 import system
 import ./assembler
 import ./battery { Battery, Condition }
+import ./drafts
 import ./playback { Playback }
 import ./presses { Press, Schedule, UnknownButton }
 import ./recording
-import ./report { EventLog, LostLog }
+import ./report { LostLog, Reporter }
 import ./rom { Crossing, Rom }
-import ./saving
 import ./supervisor { Thresholds }
 import ./supply { Supply }
 import ./toy { Toy }
@@ -87,19 +87,25 @@ type Failure = bad_input(Text) | lost_sound(io.Error)
 
 fn run(tune_file: Path, out: Path?, options: Options) {
   source = read_tune(tune_file, out) catch io.Error(e) { fail Failure.bad_input("{e}") }
-  var playback = options.playback(assembler.assemble(source)), log = EventLog()
-  wav_file = out else return log.finish(edit playback)
-  saving.save(
-    wav_file,
-    write_at => recording.write(edit playback, edit log, write_at),
-  ) catch io.Error(e) {
-    log.finish(edit playback)
-    fail Failure.lost_sound(e)
-  }
+  playback = options.playback(assembler.assemble(source))
+  wav_file = out else return print_log(playback)
+  steps = record(playback, wav_file) catch io.Error(e) { fail Failure.lost_sound(e) }
+  if steps == recording.max_steps { Log.line("droop: the sound stops where a WAV file is full") }
+}
 
-  if playback.steps == recording.max_steps {
-    Log.line("droop: the sound stops where a WAV file is full")
-  }
+fn print_log(playback: Playback) {
+  var reporter = Reporter(playback)
+  while not reporter.is_finished and reporter.has_reader() { reporter.run() }
+}
+
+// Prints the log and saves the sound, and returns how many steps the toy ran.
+fn record(playback: Playback, wav_file: Path) -> Int {
+  if drafts.save(wav_file, file => recording.write(playback, file)) is some(steps) { return steps }
+
+  var reporter = Reporter(playback)
+  while not reporter.is_finished { reporter.run() }
+  io.save_with(wav_file, add => recording.write_in_order(playback, reporter.playback.steps, add))
+  reporter.playback.steps
 }
 
 fn read_tune(tune_file: Path, out: Path?) -> Text {

@@ -204,3 +204,10 @@ test "the log is whole even if the sound can't be saved" with scenarios {
     }
   })
 }
+
+test "the sound is saved whole or not at all, whatever fails" with scenarios {
+  with_tool(() => {
+    scenarios.write_file("out.wav", "old")
+    scenarios.check_all_or_nothing("beep -o out.wav")
+  })
+}

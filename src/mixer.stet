@@ -9,6 +9,7 @@
 // exact.
 import ./clock
 import ./sound { Gain, Sound, speed_per_gain }
+import ./toy { Toy }
 import ./tune { Voice }
 import ./units { samples_per_step }
 import ./wav { bytes_per_sample }
@@ -25,7 +26,14 @@ type Wave = i16 where -128 <= it <= 127
 
 pub type Mixer { tone_phase: u32 = 0, gain: Gain = 0, motor_angle: u32 = 0 }
 
-pub fn Mixer.new() -> Mixer { Mixer {} }
+// Returns the mixer as it would be after every step that the toy has taken so far.
+pub fn Mixer.following(toy: Toy) -> Mixer {
+  Mixer {
+    tone_phase: toy.tone_phase,
+    gain: toy.sound().gain,
+    motor_angle: toy.motor.angle +% toy.motor.speed() * samples_per_step,
+  }
+}
 
 // Some steps side by side. Each has its sound, and the mixer's state at its start.
 type Group {

@@ -90,7 +90,7 @@ test "the mixer matches the plain version" (tone_phase: u32, sounds: List<Sound>
 
 test "it matches through a toy's decline, and no tick is lost between steps" {
   var toy = toy_with("voice {each(Voice.all)}\n{greedy_tune}", weak)
-  var mixer = Mixer(), plain = PlainMixer {}, accumulator = 0, sounds = List<Sound>()
+  var mixer = Mixer {}, plain = PlainMixer {}, accumulator = 0, sounds = List<Sound>()
   for _ in 0..3000 {
     toy.step()
     sound = toy.sound()
@@ -100,8 +100,7 @@ test "it matches through a toy's decline, and no tick is lost between steps" {
   }
 
   expect mixer.samples(sounds) == plain.samples(sounds)
-  toy.step()
-  expect mixer.motor_angle == toy.motor.angle
+  expect mixer == Mixer.following(toy)
 }
 
 test "every rate's reciprocal is exact" {
@@ -110,7 +109,7 @@ test "every rate's reciprocal is exact" {
 
 // Returns one second of audio, from after the toy has settled.
 fn listen(source: Str, condition: Condition) -> List<i16> {
-  var toy = toy_with(source, condition), mixer = Mixer(), sounds = List<Sound>()
+  var toy = toy_with(source, condition), mixer = Mixer {}, sounds = List<Sound>()
   for _ in 0..3000 {
     toy.step()
     sounds.push(toy.sound())

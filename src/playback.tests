@@ -7,8 +7,7 @@ import ./supply { Supply }
 
 fn play(take toy: Toy, max_steps: Int) -> Playback {
   var playback = Playback { schedule: Schedule([], toy.rom.tune), toy, max_steps }
-  var batch = Batch(100)
-  while playback.ending() is none { playback.play(edit batch) }
+  playback.watch(max_steps, _ => {})
   playback
 }
 
@@ -31,11 +30,10 @@ test "any playback has the plain model's events and ending" (batch_size: u8) {
   var (toy, plain) = any_twins()
   texts = ["a@0.{Sim.below(1000)}", "b@0.{Sim.below(100)}+0.{1 + Sim.below(999)}", "a@0+0.001"]
   presses = texts[..Sim.below(4)].map(text => Press.read(text) else panic("it's a press"))
-  var schedule = Schedule(presses, toy.rom.tune), batch = Batch(1 + 4 * Int(batch_size))
+  var schedule = Schedule(presses, toy.rom.tune)
   var playback = Playback { toy, schedule, max_steps: Sim.below(5000) }, events = List<Event>()
   while playback.ending() is none {
-    playback.play(edit batch)
-    events.extend(batch.events)
+    playback.watch(1 + 4 * Int(batch_size), event => events.push(event))
   }
 
   var expected = List<Event>(), step = 0

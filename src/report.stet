@@ -1,72 +1,68 @@
 // The log of starts, resets and presses, and the account of where the charge went.
 import io
-import ./playback { Batch, Ending, Event, Playback }
+import ./playback { Ending, Event, Playback }
 import ./supply { Part, Supply }
 import ./units { Microvolts, step_micros, steps_per_second }
 
 const bytes_per_piece = 1 << 14
-const steps_per_batch = 1024
 
 pub data LostLog { cause: io.Error }
 
-// `text` has the lines that haven't been printed yet. The log is closed once it's all printed, or
-// its reader has left.
-pub type EventLog {
-  text: List<u8> = [],
-  resets: Int = 0,
-  started_at: Int = 0,
-  is_closed: Bool = false,
+// Plays a playback, and prints its log as it goes.
+pub type Reporter {
+  pub readonly playback: Playback,
+  log: EventLog = EventLog {},
+  pub readonly is_finished: Bool = false,
 }
 
-pub fn EventLog.new() -> EventLog { EventLog {} }
+pub fn Reporter.new(take playback: Playback) -> Reporter { Reporter { playback } }
 
-pub fn EventLog.add(edit self, events: [Event]) {
-  for event in events {
-    begin_line(edit @text, event.step)
-    match event.kind {
-      :start(voltage) => {
-        @started_at = event.step
-        @text.extend("start  ")
-        add_volts(edit @text, voltage)
-      }
-      :reset(voltage) => {
-        @resets += 1
-        @text.extend("reset  ")
-        add_volts(edit @text, voltage)
-        @text.extend("  after ")
-        add_seconds(edit @text, event.step - @started_at)
-      }
-      :press(button, is_on) => {
-        @text.extend("press  ")
-        @text.extend(button)
-        if not is_on { @text.extend(", while the toy is off") }
-      }
+pub fn Reporter.has_reader(self) -> Bool { not @log.is_closed }
+
+// Plays up to this many more steps, and finishes the log if that's the end.
+pub fn Reporter.run(edit self, steps: Size = 1 << 16) {
+  require not @is_finished
+
+  edit log = @log
+  @playback.watch(steps, event => {
+    log.add(event)
+    if log.text.size >= bytes_per_piece { log.print() }
+  })
+
+  ending = @playback.ending() else return
+  begin_line(edit log.text, @playback.steps)
+  log.text.extend("end    {describe(ending)}, after {log.resets.with_noun("reset", "resets")}\n")
+  log.text.extend(account(@playback.toy.supply))
+  log.print()
+  @is_finished = true
+}
+
+// `text` has the lines that haven't been printed yet.
+type EventLog { text: List<u8> = [], resets: Int = 0, started_at: Int = 0, is_closed: Bool = false }
+
+fn EventLog.add(edit self, event: Event) {
+  begin_line(edit @text, event.step)
+  match event.kind {
+    :start(voltage) => {
+      @started_at = event.step
+      @text.extend("start  ")
+      add_volts(edit @text, voltage)
     }
-
-    @text.push('\n')
-  }
-}
-
-pub fn EventLog.print_if_long(edit self) {
-  if @text.size >= bytes_per_piece { @print() }
-}
-
-// Plays whatever is left, for as long as anyone is reading, and prints how it ended.
-pub fn EventLog.finish(edit self, edit playback: Playback) {
-  var batch = Batch(steps_per_batch)
-  while not @is_closed {
-    if playback.ending() is some(ending) {
-      summary = "end    {describe(ending)}, after {@resets.with_noun("reset", "resets")}\n"
-      begin_line(edit @text, playback.steps)
-      @text.extend(summary + account(playback.toy.supply))
-      @print()
-      @is_closed = true
-    } else {
-      playback.play(edit batch)
-      @add(batch.events)
-      @print_if_long()
+    :reset(voltage) => {
+      @resets += 1
+      @text.extend("reset  ")
+      add_volts(edit @text, voltage)
+      @text.extend("  after ")
+      add_seconds(edit @text, event.step - @started_at)
+    }
+    :press(button, is_on) => {
+      @text.extend("press  ")
+      @text.extend(button)
+      if not is_on { @text.extend(", while the toy is off") }
     }
   }
+
+  @text.push('\n')
 }
 
 // A reader who leaves early isn't a failure, since someone who pipes the log to `head` still wants

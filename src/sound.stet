@@ -1,5 +1,4 @@
-// All that can be heard of one step. Every step's passes from the toy's core to the mixer's, so
-// it's kept to 16 bytes.
+// All that can be heard of one step.
 import ./clock { nominal_rate }
 import ./tune { Voice, cycle }
 

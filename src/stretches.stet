@@ -2,11 +2,11 @@
 // an instruction. Each kind of stretch gets a loop of its own, with only the parts that are moving.
 part of toy
 
-// Does the same as calling `step` and `sound` for each of the first few sounds, and returns how
-// many. Only the last of those steps can switch the toy on or off, put it to sleep, leave it dead,
-// or stop the motor of a toy that isn't playing.
-pub fn Toy.run(edit self, edit sounds: [Sound]) -> Size {
-  require not sounds.is_empty()
+// Does the same as calling `step` up to `max_steps` times, and returns how many. It calls `hear`
+// with each step's number and sound. Only the last of the steps can switch the toy on or off, put
+// it to sleep, leave it dead, or stop the motor of a toy that isn't playing.
+pub inline fn Toy.run(edit self, max_steps: Size, hear: fn(Size, Sound)) -> Size {
+  require max_steps > 0
 
   is_steady = if @is_on {
     @held_button is none and @voltage >= @lowest_steady_voltage()
@@ -14,39 +14,44 @@ pub fn Toy.run(edit self, edit sounds: [Sound]) -> Size {
     @supply.is_sure_to_reach(@thresholds.high)
   }
 
-  steps = if is_steady { @run_stretch(edit sounds[..sounds.size - 1]) } else { 0 }
+  steps = if is_steady { @run_stretch(max_steps - 1, hear) } else { 0 }
   @held_button = still_held(@held_button, steps)
   @step()
-  sounds[steps] = @sound()
+  hear(steps, @sound())
   steps + 1
 }
 
 // Takes steps for as long as they're uneventful, and returns how many. It leaves `voltage` and
 // `rate` as they were, for the step after it to set.
-fn Toy.run_stretch(edit self, edit sounds: [Sound]) -> Size {
+fn Toy.run_stretch(edit self, max_steps: Size, hear: fn(Size, Sound)) -> Size {
   // Passing `is_turning` as a literal leaves the motor's code out of the loops that don't need it.
   is_turning = @sequencer.is_motor_on or not @motor.is_at_rest()
   match (@is_on, @sequencer.is_asleep, is_turning) {
-    (false, _, false) => @stay_off(edit sounds, is_turning: false)
-    (false, _, true) => @stay_off(edit sounds, is_turning: true)
-    (true, true, false) => @stay_asleep(edit sounds, is_turning: false)
-    (true, true, true) => @stay_asleep(edit sounds, is_turning: true)
-    (true, false, false) => @keep_playing(edit sounds, is_turning: false)
-    (true, false, true) => @keep_playing(edit sounds, is_turning: true)
+    (false, _, false) => @stay_off(max_steps, hear, is_turning: false)
+    (false, _, true) => @stay_off(max_steps, hear, is_turning: true)
+    (true, true, false) => @stay_asleep(max_steps, hear, is_turning: false)
+    (true, true, true) => @stay_asleep(max_steps, hear, is_turning: true)
+    (true, false, false) => @keep_playing(max_steps, hear, is_turning: false)
+    (true, false, true) => @keep_playing(max_steps, hear, is_turning: true)
   }
 }
 
 // Above this the chip stays on, its clock runs, and even the smallest capacitor can pay for a step.
 fn Toy.lowest_steady_voltage(self) -> Microvolts { max(@thresholds.low, clock.stall_voltage) }
 
-inline fn Toy.stay_off(edit self, edit sounds: [Sound], is_turning: Bool) -> Size {
+inline fn Toy.stay_off(
+  edit self,
+  max_steps: Size,
+  hear: fn(Size, Sound),
+  is_turning: Bool,
+) -> Size {
   high = @thresholds.high
   clock_phase = u16(@oscillator.phase)
   var motor = @motor
-  steps = @supply.feed(sounds.size, (at, voltage) => {
+  steps = @supply.feed(max_steps, (at, voltage) => {
     if voltage >= high or (is_turning and motor.is_about_to_stop()) { return none }
 
-    sounds[at] = Sound { clock_phase, motor_speed: if is_turning { coast(edit motor) } else { 0 } }
+    hear(at, Sound { clock_phase, motor_speed: if is_turning { coast(edit motor) } else { 0 } })
     Loads {}
   })
 
@@ -54,15 +59,20 @@ inline fn Toy.stay_off(edit self, edit sounds: [Sound], is_turning: Bool) -> Siz
   steps
 }
 
-inline fn Toy.stay_asleep(edit self, edit sounds: [Sound], is_turning: Bool) -> Size {
+inline fn Toy.stay_asleep(
+  edit self,
+  max_steps: Size,
+  hear: fn(Size, Sound),
+  is_turning: Bool,
+) -> Size {
   lowest = @lowest_steady_voltage()
   var motor = @motor, oscillator = @oscillator
-  steps = @supply.feed(sounds.size, (at, voltage) => {
+  steps = @supply.feed(max_steps, (at, voltage) => {
     if voltage < lowest or (is_turning and motor.is_about_to_stop()) { return none }
 
     rate = clock.rate_at(voltage)
     motor_speed = if is_turning { coast(edit motor) } else { 0 }
-    sounds[at] = Sound { clock_phase: u16(oscillator.phase), rate: u16(rate), motor_speed }
+    hear(at, Sound { clock_phase: u16(oscillator.phase), rate: u16(rate), motor_speed })
     _ = oscillator.run(rate)
     Loads { chip: currents.sleeping_chip }
   })
@@ -77,10 +87,16 @@ inline fn coast(edit motor: Motor) -> u32 {
   motor.speed()
 }
 
-inline fn Toy.keep_playing(edit self, edit sounds: [Sound], is_turning: Bool) -> Size {
+inline fn Toy.keep_playing(
+  edit self,
+  max_steps: Size,
+  hear: fn(Size, Sound),
+  is_turning: Bool,
+) -> Size {
   lowest = @lowest_steady_voltage()
   var motor = @motor, oscillator = @oscillator, sequencer = @sequencer, rate: Rate = @rate
-  steps = @supply.feed(sounds.size, (at, voltage) => {
+  var tone_phase = @tone_phase
+  steps = @supply.feed(max_steps, (at, voltage) => {
     if voltage < lowest { return none }
 
     likely_ticks = oscillator.ticks_at(rate)
@@ -90,6 +106,7 @@ inline fn Toy.keep_playing(edit self, edit sounds: [Sound], is_turning: Bool) ->
 
     clock_phase = oscillator.phase
     _ = oscillator.run(rate)
+    tone_phase +%= u32(ticks * sequencer.pitch)
     loudness = sequencer.loudness()
     loads = Loads {
       chip: currents.running_chip(voltage),
@@ -102,19 +119,19 @@ inline fn Toy.keep_playing(edit self, edit sounds: [Sound], is_turning: Bool) ->
       },
     }
 
-    sounds[at] = Sound {
+    hear(at, Sound {
       clock_phase: u16(clock_phase),
       rate: u16(rate),
       gain: gain_at(voltage, loudness),
       voice: sequencer.voice,
       pitch: u32(sequencer.pitch),
       motor_speed: if is_turning { motor.speed() } else { 0 },
-    }
+    })
 
     loads
   })
 
-  (@motor, @oscillator, @sequencer) = (motor, oscillator, sequencer)
+  (@motor, @oscillator, @sequencer, @tone_phase) = (motor, oscillator, sequencer, tone_phase)
   steps
 }
 

@@ -24,6 +24,8 @@ pub type Toy {
   pub readonly oscillator: Oscillator = Oscillator(),
   pub readonly sequencer: Sequencer = Sequencer(),
   pub readonly motor: Motor = Motor(),
+  // Where the tone generator is in its cycle. Unlike the sequencer, it outlasts a reset.
+  pub readonly tone_phase: u32 = 0,
   pub readonly is_on: Bool = false,
   held_button: HeldButton? = none,
   // The voltage and the clock's rate during the latest step.
@@ -84,7 +86,9 @@ pub fn Toy.step(edit self) {
   if @held_button.take() is some(button) { @sequencer = Sequencer.starting_at(button.address) }
 
   @rate = clock.rate_at(@voltage)
-  @sequencer.run(@oscillator.run(@rate), @rom)
+  ticks = @oscillator.run(@rate)
+  @sequencer.run(ticks, @rom)
+  @tone_phase +%= u32(ticks * @sequencer.pitch)
 
   @supply.draw(
     :chip,

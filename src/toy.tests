@@ -127,7 +127,7 @@ test "running in stretches gives the same steps and sounds, and stops at every c
     }
 
     before = outlook(toy)
-    count = toy.run(edit sounds)
+    count = toy.run(sounds.size, (at, sound) => { sounds[at] = sound })
     for sound in sounds[..count] {
       expect outlook(stepped) == before
       stepped.step()
@@ -136,6 +136,7 @@ test "running in stretches gives the same steps and sounds, and stops at every c
     }
 
     expect_same_state(toy, plain)
+    expect toy.tone_phase == stepped.tone_phase
     steps += count
   }
 }

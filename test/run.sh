@@ -30,10 +30,22 @@ test "$(wc -c < carousel.wav)" -eq "$expected_size"
 "$PROGRAM" "$tunes/carousel.tune" -o again.wav | true
 cmp carousel.wav again.wav
 
+# A file that's replaced keeps its permissions, and a link is followed.
+chmod 640 again.wav
+ln -s linked.wav link.wav
+expect_exit 0 "$PROGRAM" "$tunes/carousel.tune" -o again.wav
+expect_exit 0 "$PROGRAM" "$tunes/carousel.tune" -o link.wav
+ls -l again.wav | grep -q '^-rw-r-----'
+test -L link.wav
+cmp carousel.wav linked.wav
+
+expect_exit 3 "$PROGRAM" "$tunes/carousel.tune" -o folder/
+test ! -e folder
+
 # A log that can't be written is a failure, and then no sound is saved.
 expect_exit 3 sh -c '"$@" > /dev/full' sh "$PROGRAM" "$tunes/carousel.tune" -o unlogged.wav
 expect_text err 'the log is incomplete'
-test ! -e unlogged.wav
+test -z "$(ls -A | grep unlogged)"
 
 expect_exit 0 "$PROGRAM" "$tunes/raygun.tune" --press fire@1+9 --press siren@4+9 --cross 0:5
 expect_text out 'press  siren'

@@ -21,3 +21,4 @@ expect_sum 1740193254 carousel --charge 1
 expect_sum 658841734 raygun --press fire@1+9 --press siren@4+9
 expect_sum 348114689 raygun --press fire@1+9 --press siren@4+9 --cross 0:2 --cross 1:4
 expect_sum 831552415 raygun --press fire@20+20 --length 59
+expect_sum 118227907 raygun --capacity 2 --press fire@1+9 --press siren@4+9 --cross 0:2 --cross 1:4

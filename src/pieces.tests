@@ -1,0 +1,14 @@
+// Each letter stands for a block, which is blank unless it's an x.
+fn written_blocks(blocks: Str) -> List<(Int, Int)> {
+  var bytes = List.filled(blocks.size * block_bytes, u8(0)), parts = List<(Int, Int)>()
+  for at, letter in blocks.bytes { bytes[(at + 1) * block_bytes - 1] = u8(letter == 'x') }
+  between_holes(bytes, (start, end) => parts.push((start / block_bytes, end / block_bytes)))
+  parts
+}
+
+test "zeros are left out if there are many, or they're at an end" {
+  expect written_blocks("x.......x") == [(0, 9)]
+  expect written_blocks("x........x") == [(0, 1), (9, 10)]
+  expect written_blocks(".xx.") == [(1, 3)]
+  expect written_blocks(each("", "..")).is_empty()
+}

@@ -1,0 +1,41 @@
+import sim
+import server/scenarios { read_file_bytes, run_command }
+import ./presses { Press, Schedule }
+import ./samples { any_twins, strong, toy_with }
+
+fn recorded_in_order(playback: Playback) -> List<u8> {
+  var finished = copy playback, bytes = List<u8>()
+  finished.watch(playback.max_steps, _ => {})
+  write_in_order(playback, finished.steps, piece => bytes.extend(piece))
+  bytes
+}
+
+fn expect_sections_to_join(playback: Playback, section_steps: Size) {
+  scenarios.run(
+    () => {
+      _ = write(playback, Draft { file: io.open_to_write("out.wav") }, section_steps) catch _ {
+        return 1
+      }
+
+      0
+    },
+    autostart: false,
+    scene: () => {
+      expect run_command("STET_CORES=4").exit_code == 0
+      expect read_file_bytes("out.wav") == recorded_in_order(playback)
+    },
+  )
+}
+
+test "sections that are recorded at once make the same file as one core does" (size: u8)
+    with scenarios {
+  (toy, _) = any_twins()
+  schedule = Schedule([Press { button: "a", at: 0.1, period: 0.25 }], toy.rom.tune)
+  expect_sections_to_join(Playback { toy, schedule, max_steps: Sim.below(2000) }, 20 + Int(size))
+}
+
+test "long silences read back as zeros, even at the end" with scenarios {
+  toy = toy_with("play A4:0.1 -:1 A4:0.1 -:7 A4:0.1 -:9", strong)
+  playback = Playback { schedule: Schedule([], toy.rom.tune), toy, max_steps: 15_000 }
+  expect_sections_to_join(playback, each(4096, 100_000))
+}
