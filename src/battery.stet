@@ -61,6 +61,25 @@ pub inline fn Battery.steady_range(self) -> (Int, Int) {
   (lowest, lowest + grain)
 }
 
+// Whether `steady_range` and `voltage` give these for some ready charge.
+pub spec fn Battery.has_steady_range(self, lowest: Int, limit: Int, voltage: Int) -> Bool {
+  grain = @capacity * ready_grain
+  fill = lowest / grain
+  0 <= fill <= full
+    and lowest == fill * grain
+    and limit == lowest + grain
+    and voltage == voltage_at(fill)
+}
+
+pub proof fn voltage_is_steady(battery: Battery, lowest: Int, limit: Int, voltage: Int) {
+  require battery.has_steady_range(lowest, limit, voltage), lowest <= battery.ready < limit
+
+  claim battery.voltage() == voltage
+
+  spec grain = battery.capacity * ready_grain
+  prove battery.ready / grain == lowest / grain
+}
+
 // The voltage with nothing connected.
 pub fn Battery.voltage(self) -> Microvolts { voltage_at(fill_of(@ready, @capacity)) }
 

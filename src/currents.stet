@@ -21,7 +21,7 @@ pub fn lamps(voltage: Microvolts, lit: LampCount) -> Microamps {
 
 // The next step has to wait for this, and looking it up takes a third as long as working it out.
 pub inline fn running_chip(voltage: Microvolts) -> Microamps {
-  (Int(chip_table[voltage / band]) + voltage) >> band_bits
+  (Int(chip_table[voltage / band]) + voltage % band) >> band_bits
 }
 
 // Like any CMOS logic, the chip draws more the faster it switches.
@@ -33,12 +33,14 @@ fn chip_curve(voltage: Microvolts) -> Microamps {
 const band_bits = 9
 const band = 1 << band_bits
 
-const chip_table: List<i32> =
+type Entry = u32 where sleeping_chip * band <= it < 1 << 24
+
+const chip_table: List<Entry> =
   List.filled_by(full_voltage / band + 1, index => chip_entry(index * band))
 
-// Adding a voltage to its band's entry gives the current in 512ths of a microamp, which carries
-// into the next whole microamp just where the curve does.
-fn chip_entry(lowest: Microvolts) -> i32 {
+// Adding a voltage's place in its band to the band's entry gives the current in 512ths of a
+// microamp, which carries into the next whole microamp just where the curve does.
+fn chip_entry(lowest: Microvolts) -> Entry {
   current = chip_curve(lowest)
   var last_same = lowest
   for bit in reverse 0..band_bits {
@@ -46,5 +48,5 @@ fn chip_entry(lowest: Microvolts) -> i32 {
     if further <= full_voltage and chip_curve(further) == current { last_same = further }
   }
 
-  i32((current + 1) * band - 1 - last_same)
+  u32((current + 1) * band - 1 - (last_same - lowest))
 }

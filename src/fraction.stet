@@ -12,6 +12,8 @@ pub type Fraction {
   exact_limit: u64,
 }
   claim @numerator <= @denominator
+  claim Int(@multiplier) == Int(u64.max_value()) / @denominator * @numerator
+  claim Int(@exact_limit) == Int(u64.max_value()) / @denominator / @numerator
 
 pub inline fn Fraction.new(numerator: Numerator, denominator: Denominator) -> Fraction {
   require numerator <= denominator
@@ -28,8 +30,33 @@ pub inline fn Fraction.new(numerator: Numerator, denominator: Denominator) -> Fr
 // This fraction of the amount, rounded up. A negative amount counts as 0.
 pub inline fn Fraction.share_of(self, amount: Int) -> Int {
   claim result == (max(amount, 0) * @numerator).ceil_div(@denominator)
+  claim 0 <= result <= max(amount, 0)
 
   if amount <= 0 { return 0 }
-  if u64(amount) <= @exact_limit { return Int(u64(amount).mul_high(@multiplier)) + 1 }
+  if u64(amount) <= @exact_limit {
+    spec reciprocal = Int(u64.max_value()) / @denominator
+    prove amount * @numerator <= reciprocal
+    prove amount * Int(@multiplier) == amount * @numerator * reciprocal
+    proof short_reciprocal_is_exact(amount * @numerator, @denominator, reciprocal)
+    return Int(u64(amount).mul_high(@multiplier)) + 1
+  }
+
   (amount * @numerator - 1) / @denominator + 1
+}
+
+proof fn short_reciprocal_is_exact(number: Int, divisor: Int, reciprocal: Int) {
+  spec word = Int(u64.max_value()) + 1
+
+  require divisor >= 1, reciprocal == (word - 1) / divisor, 1 <= number <= reciprocal
+
+  claim number * reciprocal / word + 1 == number.ceil_div(divisor)
+
+  spec quotient = (number - 1) / divisor
+  spec product = divisor * reciprocal
+  prove word - divisor <= product < word
+  prove quotient * divisor + 1 <= number <= (quotient + 1) * divisor
+  prove quotient * product + reciprocal <= number * reciprocal <= (quotient + 1) * product
+  prove quotient * (word - divisor) <= quotient * product
+  prove (quotient + 1) * product < (quotient + 1) * word
+  prove number * reciprocal / word == quotient
 }

@@ -40,6 +40,7 @@ inline fn Playback.play<E>(
   hear: fn(Size, Sound),
 ) {
   claim identical(@toy.rom, old @toy.rom) and @toy.supply.initial == old @toy.supply.initial
+  claim @toy.supply.stored() <= (old @toy.supply).stored()
 
   first = @steps
   end = min(first + steps, @max_steps)

@@ -8,6 +8,10 @@ part of toy
 pub inline fn Toy.run(edit self, max_steps: Size, hear: fn(Size, Sound)) -> Size {
   require max_steps > 0
 
+  claim 1 <= result <= max_steps
+  claim @supply.stored() <= (old @supply).stored()
+  claim if not @is_on { @voltage < @thresholds.high }
+
   is_steady = if @is_on {
     @held_button is none and @voltage >= @lowest_steady_voltage()
   } else {

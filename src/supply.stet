@@ -31,6 +31,9 @@ pub type Supply {
   // Every picocoulomb is accounted for.
   claim @battery.charge() + @capacitor + @bills.sum() == @initial
   claim @capacitor <= full_voltage * @microfarads
+  // The shortcuts give the capacitor's and the battery's true voltages.
+  claim Int(@per_microfarad) == Int(u64.max_value()) / @microfarads + 1
+  claim @inflow.is_right_for(@battery, @microfarads)
 
 // Returns the supply at the moment the battery is put in, when the capacitor is still empty.
 pub fn Supply.new(battery: Battery, microfarads: Microfarads) -> Supply {
@@ -55,6 +58,7 @@ pub fn Supply.drawn_by(self, part: Part) -> Picocoulombs { @bills[Int(part)] }
 pub inline fn Supply.voltage(self) -> Microvolts {
   claim result == @capacitor / @microfarads
 
+  proof long_reciprocal_is_exact(@capacitor, @microfarads, Int(@per_microfarad))
   voltage_of(@capacitor, @per_microfarad)
 }
 
@@ -74,6 +78,9 @@ pub inline fn Supply.recharge(edit self) {
 
   @battery.seep()
   if not @inflow.suits(@battery.ready) { @inflow.update(@battery, @microfarads) }
+  proof battery.voltage_is_steady(
+    @battery, @inflow.lowest_ready, @inflow.ready_limit, @inflow.voltage,
+  )
 
   // Nothing flows back into the battery. The share is rounded up, so that the capacitor reaches the
   // battery's voltage in the end.
@@ -106,15 +113,25 @@ pub inline fn Supply.feed(
   max_steps: Size,
   demand: fn(Size, Microvolts) -> Loads?,
 ) -> Size {
+  claim result <= max_steps and @initial == old @initial
+  claim @stored() <= (old self).stored()
+
   var total: Int = @battery.charge(), ready: Int = @battery.ready, capacitor: Int = @capacitor
   var chip = 0, speaker = 0, lamps = 0, motor = 0, steps: Size = 0
   while steps < max_steps {
+    invariant total + capacitor + (chip + speaker + lamps + motor) * step_micros == @stored()
+    invariant chip >= 0 and speaker >= 0 and lamps >= 0 and motor >= 0
+    invariant @inflow.is_right_for(@battery, @microfarads)
+    invariant capacitor <= full_voltage * @microfarads
+
     seeped = battery.seeped(total, ready)
     if not @inflow.suits(seeped) {
       @inflow.update(@battery.holding(total, seeped), @microfarads)
     }
 
     flow = @inflow.fraction.share_of(@inflow.level - capacitor)
+    prove 0 <= flow <= max(@inflow.level - capacitor, 0)
+    prove @inflow.level <= full_voltage * @microfarads
     if flow > seeped { break }
 
     recharged = capacitor + flow
@@ -139,21 +156,61 @@ inline fn voltage_of(charge: Int, per_microfarad: u64) -> Microvolts {
   Int(u64(charge).mul_high(per_microfarad))
 }
 
+proof fn long_reciprocal_is_exact(number: Int, divisor: Int, reciprocal: Int) {
+  spec word = Int(u64.max_value()) + 1
+
+  require divisor >= 1, reciprocal == (word - 1) / divisor + 1, 0 <= number < reciprocal - divisor
+
+  claim number * reciprocal / word == number / divisor
+
+  spec quotient = number / divisor
+  spec product = divisor * reciprocal
+  prove word <= product <= word + divisor
+  prove quotient * divisor <= number <= (quotient + 1) * divisor - 1
+  prove quotient * product <= number * reciprocal <= (quotient + 1) * product - reciprocal
+  prove quotient * word <= quotient * product
+  prove (quotient + 1) * product <= (quotient + 1) * (word + divisor)
+}
+
 // How the battery fills the capacitor: each step makes up a fraction of what it lacks of `level`.
 // That's slow to work out and seldom changes, so it's kept while the ready charge stays in a range.
-type Inflow { lowest_ready: Int, ready_limit: Int, level: Picocoulombs, fraction: Fraction }
+type Inflow {
+  lowest_ready: Int,
+  ready_limit: Int,
+  voltage: Microvolts,
+  level: Picocoulombs,
+  fraction: Fraction,
+}
 
 fn Inflow.new(battery: Battery, microfarads: Microfarads) -> Inflow {
-  var inflow = Inflow { lowest_ready: 0, ready_limit: 0, level: 0, fraction: Fraction(1, 1) }
+  var inflow = Inflow {
+    lowest_ready: 0,
+    ready_limit: 0,
+    voltage: 0,
+    level: 0,
+    fraction: Fraction(step_micros, step_micros),
+  }
+
   inflow.update(battery, microfarads)
   inflow
+}
+
+spec fn Inflow.is_right_for(self, battery: Battery, microfarads: Microfarads) -> Bool {
+  @fraction.numerator == step_micros
+    and @level == @voltage * microfarads
+    and battery.has_steady_range(@lowest_ready, @ready_limit, @voltage)
 }
 
 inline fn Inflow.suits(self, ready: Int) -> Bool { @lowest_ready <= ready < @ready_limit }
 
 inline fn Inflow.update(edit self, battery: Battery, microfarads: Microfarads) {
+  proved require @fraction.numerator == step_micros
+
+  claim @is_right_for(battery, microfarads) and @suits(battery.ready)
+
   (@lowest_ready, @ready_limit) = battery.steady_range()
-  @level = battery.voltage() * microfarads
+  @voltage = battery.voltage()
+  @level = @voltage * microfarads
 
   // This is a backward Euler step, so it can't overshoot however short the time constant is.
   time_constant_micros = battery.milliohms() * microfarads / 1000
