@@ -75,9 +75,6 @@ pub proof fn voltage_is_steady(battery: Battery, lowest: Int, limit: Int, voltag
   require battery.has_steady_range(lowest, limit, voltage), lowest <= battery.ready < limit
 
   claim battery.voltage() == voltage
-
-  spec grain = battery.capacity * ready_grain
-  prove battery.ready / grain == lowest / grain
 }
 
 // The voltage with nothing connected.

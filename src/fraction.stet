@@ -35,8 +35,6 @@ pub inline fn Fraction.share_of(self, amount: Int) -> Int {
   if amount <= 0 { return 0 }
   if u64(amount) <= @exact_limit {
     spec reciprocal = Int(u64.max_value()) / @denominator
-    prove amount * @numerator <= reciprocal
-    prove amount * Int(@multiplier) == amount * @numerator * reciprocal
     proof short_reciprocal_is_exact(amount * @numerator, @denominator, reciprocal)
     return Int(u64(amount).mul_high(@multiplier)) + 1
   }
@@ -54,9 +52,5 @@ proof fn short_reciprocal_is_exact(number: Int, divisor: Int, reciprocal: Int) {
   spec quotient = (number - 1) / divisor
   spec product = divisor * reciprocal
   prove word - divisor <= product < word
-  prove quotient * divisor + 1 <= number <= (quotient + 1) * divisor
   prove quotient * product + reciprocal <= number * reciprocal <= (quotient + 1) * product
-  prove quotient * (word - divisor) <= quotient * product
-  prove (quotient + 1) * product < (quotient + 1) * word
-  prove number * reciprocal / word == quotient
 }

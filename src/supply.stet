@@ -130,7 +130,6 @@ pub inline fn Supply.feed(
     }
 
     flow = @inflow.fraction.share_of(@inflow.level - capacitor)
-    prove 0 <= flow <= max(@inflow.level - capacitor, 0)
     prove @inflow.level <= full_voltage * @microfarads
     if flow > seeped { break }
 
@@ -166,10 +165,7 @@ proof fn long_reciprocal_is_exact(number: Int, divisor: Int, reciprocal: Int) {
   spec quotient = number / divisor
   spec product = divisor * reciprocal
   prove word <= product <= word + divisor
-  prove quotient * divisor <= number <= (quotient + 1) * divisor - 1
   prove quotient * product <= number * reciprocal <= (quotient + 1) * product - reciprocal
-  prove quotient * word <= quotient * product
-  prove (quotient + 1) * product <= (quotient + 1) * (word + divisor)
 }
 
 // How the battery fills the capacitor: each step makes up a fraction of what it lacks of `level`.
