@@ -22,13 +22,14 @@ pub Crossing is FromText {
   }
 }
 
-pub type Rom { pub readonly tune: Tune, crossings: List<Crossing> }
+// A recording copies the toy for each of its sections, and the copies share one tune.
+pub type Rom { pub readonly tune: Frozen<Tune>, crossings: List<Crossing> }
 
 // The crossings apply in order, from the chip toward the ROM.
 pub fn Rom.new(take tune: Tune, take crossings: List<Crossing>) -> Rom {
   claim identical(result.tune, old tune)
 
-  Rom { tune, crossings }
+  Rom { tune: Frozen.of(tune), crossings }
 }
 
 pub fn Rom.read(self, address: u16) -> Instruction {
