@@ -42,6 +42,13 @@ cmp carousel.wav linked.wav
 expect_exit 3 "$PROGRAM" "$tunes/carousel.tune" -o folder/
 test ! -e folder
 
+# A write that fails partway leaves the old file and no draft, and the log is still whole.
+expect_exit 3 sh -c 'trap "" XFSZ; ulimit -f 1000; "$@"' sh \
+  "$PROGRAM" "$tunes/carousel.tune" --capacity 10 -o again.wav
+expect_text out 'the battery is dead'
+cmp carousel.wav again.wav
+test "$(ls -A | grep again)" = again.wav
+
 # A log that can't be written is a failure, and then no sound is saved.
 expect_exit 3 sh -c '"$@" > /dev/full' sh "$PROGRAM" "$tunes/carousel.tune" -o unlogged.wav
 expect_text err 'the log is incomplete'
