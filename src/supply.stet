@@ -84,7 +84,13 @@ pub inline fn Supply.recharge(edit self) {
 
   // Nothing flows back into the battery. The share is rounded up, so that the capacitor reaches the
   // battery's voltage in the end.
-  @capacitor += @battery.give(@inflow.fraction.share_of(@inflow.level - @capacitor))
+  spec ceiling = max(@capacitor / @microfarads, @inflow.voltage)
+  flow = @inflow.fraction.share_of(@inflow.level - @capacitor)
+  prove @capacitor + flow < (ceiling + 1) * @microfarads
+  @capacitor += @battery.give(flow)
+
+  // It never overshoots. Without these steps, the proof needs a long search.
+  prove @capacitor / @microfarads <= ceiling
 }
 
 // Draws a part's current from the capacitor for one step, and puts it on that part's bill.
