@@ -38,7 +38,7 @@ Charge, in picocoulombs
     # Circuit bending
     tmp/main tunes/carousel.tune --cross 0:2 --cross 1:4 -o bent.wav
 
-    # A real button cell: four hours of sound (1.4 GB), in about five seconds
+    # A real button cell: four hours of sound (1.4 GB), in a third of a second
     tmp/main tunes/carousel.tune --capacity 150 -o whole.wav
 
 | Option | Default | What it sets |
@@ -79,30 +79,57 @@ it starts, and sleeps if it reaches the bottom.
 
 The settings shown are those that the toy starts with.
 
+## Speed
+These are whole declines of a 150 mAh cell, saved and synced with their logs, on four cores with
+AVX-512 and a disk that takes 5 GB a second. Each needs about 3.5 MB of memory. On a slower disk,
+the disk sets the time.
+
+| Toy | Sound | Resets | Time |
+|-|-|-|-|
+| The carousel | 4 hours, 1.4 GB | 8,000 | 0.33 s |
+| The same with `--capacitor 47` | 4 hours, 1.5 GB | 370,000 | 0.37 s |
+| The ray gun, with the presses and the crossings above | 10 hours, 3.6 GB | 8,000 | 0.52 s |
+
+Long silences are left as holes in the file, which read as zeros and take no room on most disks. If
+`-o` names a symbolic link, the file is written in full by one core, which is a few times slower.
+
 ## What's proved
 These hold for every tune, wiring and battery.
 - The charge in the battery, in the capacitor and on the four bills always adds up to what the
-  battery began with, to the picocoulomb. A draw goes on the bill of the part that it names.
-- The stored charge never grows. It stays the same while the toy is off, and falls while it's on.
-- The toy goes off when the capacitor is below the lower threshold, and comes on exactly when it
-  reaches the higher one. While it's off, its clock is stopped and its sequencer is back at the top.
+  battery began with, to the picocoulomb. Playing never leaves more stored than there was.
+- While the toy is off, its clock is stopped and its sequencer is back at the top.
 - Playing never changes the stored tune. A crossing swaps just its two bits of an address, every
   read gives one of the tune's instructions, and with no crossings it's the one at that address.
 - Less voltage never gives a faster clock, and the accumulator carries every fraction of a tick from
   one step to the next.
 - When the run ends with a dead battery, no further rest would have started the toy.
-- No step of the circuit can panic.
+
+These are proved of the circuit's full step, which makes every start and reset. Most other steps are
+taken by faster loops, and it's only tested that those do the same.
+- The toy goes off when the capacitor is below the lower threshold, and comes on exactly when it
+  reaches the higher one.
+- The stored charge stays the same while the toy is off, and falls while it's on. A draw goes on the
+  bill of the part that it names.
+- The step can't panic.
 
 ## What's only tested
+- That the faster loops take the same steps as the full one, and as a plain model of the whole toy,
+  and miss no start, reset or ending.
 - The sound: tuning, tempo, and that pitch follows the voltage. The vectorized mixer is compared,
-  sample for sample, with a plain one. That no sample clips is checked at run time.
+  sample for sample, with a plain one. That the speaker and the motor together never clip is checked
+  at run time.
 - How much current each part asks for, and the battery's, capacitor's and motor's curves. Those were
   chosen for their sound, and weren't measured from a real toy.
 - Reading tunes and options, presses, the order of several crossings, the log's text and the WAV file.
+- That several cores write the same file as one does, and that it's saved whole or not at all.
 - That a decline comes to an end, and that a button cell's renders in seconds.
 
 ## The code
 src/toy.stet steps the circuit every half millisecond, and is the place to start reading.
-src/playback.stet runs it to the end, once for the log (src/report.stet) and once for the sound
-(src/recording.stet and src/mixer.stet). All of the simulation is in integers, so the same arguments
-always give the same file.
+src/stretches.stet has the faster loops, and src/playback.stet runs the toy to the end. In
+src/recording.stet, one core plays ahead for the log (src/report.stet), while others play its
+sections again, mix them (src/mixer.stet) and write them (src/pieces.stet and src/drafts.stet).
+
+All of the arithmetic is exact, so the same arguments always give the same file, on any number of
+cores. A change to how the toy behaves has to be made in the step, the faster loops and the plain
+model (src/plain.tests), and changes the checksums in test/same_output.sh.

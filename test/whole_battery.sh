@@ -1,5 +1,5 @@
 #!/bin/sh
-# Renders hours of sound. The button cell takes about 3 s, and its limit allows for a slow machine.
+# Renders hours of sound. The button cell takes about 0.3 s, and its limit allows for a slow machine.
 set -eu
 tune=$(dirname "$0")/../tunes/carousel.tune
 
