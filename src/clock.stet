@@ -40,6 +40,8 @@ pub fn Oscillator.new() -> Oscillator { Oscillator {} }
 
 // How many times it would tick in the next step.
 pub fn Oscillator.ticks_at(self, rate: Rate) -> StepTicks {
+  claim result == (@phase + rate * samples_per_step) / tick
+
   (@phase + rate * samples_per_step) >> tick_bits
 }
 
@@ -47,6 +49,7 @@ pub fn Oscillator.ticks_at(self, rate: Rate) -> StepTicks {
 pub fn Oscillator.run(edit self, rate: Rate) -> StepTicks {
   // What's left of a tick is carried over, so none is lost or invented.
   claim result * tick + @phase == old @phase + rate * samples_per_step
+  claim result == (old self).ticks_at(rate)
 
   total = @phase + rate * samples_per_step
   @phase = total & (tick - 1)

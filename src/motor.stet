@@ -35,9 +35,14 @@ pub fn Motor.is_about_to_stop(self) -> Bool {
   @back_emf < (friction_microamps + cam_microamps) / inertia_microamps + 2 * microvolts_per_speed
 }
 
+pub spec fn Motor.current_at(self, voltage: Microvolts) -> Int {
+  if voltage > @back_emf { (voltage - @back_emf) / winding_ohms } else { 0 }
+}
+
 // Runs for one step, and returns the current that it draws. With no voltage it coasts. Its driver
 // conducts only one way, so it never charges the capacitor.
 pub inline fn Motor.run(edit self, voltage: Microvolts) -> Microamps {
+  claim result == (old self).current_at(voltage)
   claim if voltage == 0 { result == 0 }
 
   @angle +%= @speed() * samples_per_step

@@ -27,6 +27,15 @@ pub type Sequencer {
 }
   claim 0 < @ticks_left < 1 << 32
   claim if @slide is some(note) { @ticks_left <= note.length }
+  // Sleep switches everything off.
+  claim if @is_asleep {
+    @envelope == 0
+      and @pitch == 0
+      and @voice == :square
+      and @slide is none
+      and @lamps == 0
+      and not @is_motor_on
+  }
 
 // Returns the chip as a reset leaves it, about to play from the top.
 pub fn Sequencer.new() -> Sequencer {
@@ -43,6 +52,17 @@ pub fn Sequencer.starting_at(address: u16) -> Sequencer { Sequencer { next_addre
 pub fn Sequencer.loudness(self) -> Level { Int(u32(@envelope * @volume) / max_volume) }
 
 pub fn Sequencer.run(edit self, ticks: StepTicks, rom: Rom) {
+  // Each tick counts toward just one instruction, and the next is read when that one's are used up.
+  claim if not old @is_asleep {
+    if ticks < old @ticks_left {
+      @ticks_left == old @ticks_left - ticks and @next_address == old @next_address
+    } else {
+      read = rom.read(old @next_address)
+      @ticks_left == old @ticks_left - ticks + length_of(read)
+        and @next_address == if read is :jump(address) { address } else { old @next_address +% 1 }
+    }
+  }
+
   if @is_asleep or @hold(ticks) { return }
 
   @envelope = faded(@envelope, @fade, ticks)
@@ -54,6 +74,12 @@ pub fn Sequencer.run(edit self, ticks: StepTicks, rom: Rom) {
   // The spare ticks count toward this instruction, so the tempo doesn't drift.
   @ticks_left -= spare_ticks
   @follow_slide()
+}
+
+pub spec fn Sequencer.after(self, ticks: StepTicks, rom: Rom) -> Sequencer {
+  var next = self
+  next.run(ticks, rom)
+  next
 }
 
 // Carries on with the present instruction. If that would finish it, this does nothing and returns
@@ -75,6 +101,8 @@ inline fn Sequencer.follow_slide(edit self) {
 
 // A note rings on until the next note or rest, so that switching a lamp doesn't make a gap.
 fn Sequencer.execute(edit self, instruction: Instruction) {
+  proved require not @is_asleep
+
   @slide = none
   @ticks_left = length_of(instruction)
   match instruction {

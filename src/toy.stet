@@ -9,8 +9,8 @@ import ./rom { Rom }
 import ./sequencer { Level, Sequencer, full_level }
 import ./sound { Gain, Sound, speaker_peak }
 import ./supervisor { Thresholds }
-import ./supply { Loads, Supply }
-import ./units { Microvolts, full_voltage, samples_per_step, steps_per_second }
+import ./supply { Loads, Part, Supply }
+import ./units { Microvolts, full_voltage, samples_per_step, step_micros, steps_per_second }
 
 // A finger stays down for a tenth of a second, so a chip that starts in that time still sees it.
 const press_steps = steps_per_second / 10
@@ -40,6 +40,7 @@ pub type Toy {
 
 pub fn Toy.new(take rom: Rom, thresholds: Thresholds, supply: Supply) -> Toy {
   claim not result.is_on and identical(result.rom, old rom)
+  claim result.thresholds == thresholds and identical(result.supply, supply)
 
   Toy { rom, thresholds, supply }
 }
@@ -66,6 +67,21 @@ pub fn Toy.step(edit self) {
   // Resting neither makes charge nor loses it, and running always costs some.
   claim @supply.stored() <= stored_before
   claim (@supply.stored() == stored_before) == not @is_on
+
+  // Each part is billed for its own current, and for less only if the capacitor runs out.
+  claim every part: Part {
+    billed = @supply.drawn_by(part) - (old @supply).drawn_by(part)
+    due = @current_of(part, old @motor) * step_micros
+    0 <= billed <= due and (billed == due or @supply.capacitor == 0)
+  }
+
+  // The sequencer and the tone get every whole tick, and the oscillator keeps what's left over.
+  claim @oscillator.phase == ((old @oscillator).phase + @rate * samples_per_step) % clock.tick
+  claim @tone_phase == old @tone_phase +% u32((old @oscillator).ticks_at(@rate) * @sequencer.pitch)
+  claim if @is_on {
+    pressed = (old @held_button).map(button => Sequencer.starting_at(button.address))
+    @sequencer == (pressed else old @sequencer).after((old @oscillator).ticks_at(@rate), @rom)
+  }
 
   // Nothing that the toy does, with any wiring, changes the stored tune.
   claim identical(@rom, old @rom)
@@ -97,6 +113,21 @@ pub fn Toy.step(edit self) {
   @supply.draw(:speaker, currents.speaker(@voltage, @sequencer.loudness()))
   @supply.draw(:lamps, currents.lamps(@voltage, @sequencer.lamps))
   @supply.draw(:motor, @motor.run(if @sequencer.is_motor_on { @voltage } else { 0 }))
+}
+
+// What a part asked for in the latest step, given the motor as it was before that.
+spec fn Toy.current_of(self, part: Part, motor: Motor) -> Int {
+  if not @is_on { return 0 }
+  match part {
+    :chip => if @sequencer.is_asleep {
+      currents.sleeping_chip
+    } else {
+      currents.running_chip(@voltage)
+    }
+    :speaker => currents.speaker(@voltage, @sequencer.loudness())
+    :lamps => currents.lamps(@voltage, @sequencer.lamps)
+    :motor => if @sequencer.is_motor_on { motor.current_at(@voltage) } else { 0 }
+  }
 }
 
 // The sound of the step that it has just taken.
