@@ -71,10 +71,10 @@ pub spec fn Battery.has_steady_range(self, lowest: Int, limit: Int, voltage: Int
     and voltage == voltage_at(fill)
 }
 
-pub proof fn voltage_is_steady(battery: Battery, lowest: Int, limit: Int, voltage: Int) {
+pub proof fn is_steady_in_range(battery: Battery, lowest: Int, limit: Int, voltage: Int) {
   require battery.has_steady_range(lowest, limit, voltage), lowest <= battery.ready < limit
 
-  claim battery.voltage() == voltage
+  claim battery.voltage() == voltage and battery.milliohms() == battery.milliohms_with(lowest)
 }
 
 // The voltage with nothing connected.
@@ -96,10 +96,19 @@ pub fn Battery.rested_voltage_after(self, given: Picocoulombs) -> Microvolts {
 pub fn Battery.milliohms(self) -> Int {
   claim 1000 * @fresh_resistance <= result <= 1000 * @fresh_resistance * flat_resistance_factor
 
-  empty = full - fill_of(@ready, @capacity)
+  milliohms_at(fill_of(@ready, @capacity), @fresh_resistance)
+}
+
+// What that would be with this much ready.
+pub spec fn Battery.milliohms_with(self, ready: Int) -> Int {
+  milliohms_at((ready / (@capacity * ready_grain)).clamp(0, full), @fresh_resistance)
+}
+
+fn milliohms_at(fill: Fill, fresh_resistance: Ohms) -> Int {
+  empty = full - fill
   squared = empty * empty / full
   wear = squared * squared / full
-  @fresh_resistance * (1000 + (flat_resistance_factor - 1) * wear / 1000)
+  fresh_resistance * (1000 + (flat_resistance_factor - 1) * wear / 1000)
 }
 
 // Lets one step's worth of the reserve seep into the ready store.
@@ -108,6 +117,12 @@ pub inline fn Battery.seep(edit self) {
   claim @rested_voltage() == (old self).rested_voltage()
 
   @ready = seeped(@total, @ready)
+}
+
+pub spec fn Battery.after_seeping(self) -> Battery {
+  var next = self
+  next.seep()
+  next
 }
 
 // What `seep` makes of the ready charge. The flow is rounded up, which makes the stores come level

@@ -31,7 +31,7 @@ pub type Supply {
   // Every picocoulomb is accounted for.
   claim @battery.charge() + @capacitor + @bills.sum() == @initial
   claim @capacitor <= full_voltage * @microfarads
-  // The shortcuts give the capacitor's and the battery's true voltages.
+  // The shortcuts give the capacitor's true voltage, and the battery's true voltage and resistance.
   claim Int(@per_microfarad) == Int(u64.max_value()) / @microfarads + 1
   claim @inflow.is_right_for(@battery, @microfarads)
 
@@ -76,9 +76,13 @@ pub inline fn Supply.recharge(edit self) {
   claim @bills == old @bills and @initial == old @initial
   claim @best_voltage() <= (old self).best_voltage()
 
+  // The flow follows the battery as it is now, so what's kept in `inflow` is never out of date.
+  claim @capacitor
+    == old @capacitor + plain_flow((old @battery).after_seeping(), old @capacitor, @microfarads)
+
   @battery.seep()
   if not @inflow.suits(@battery.ready) { @inflow.update(@battery, @microfarads) }
-  proof battery.voltage_is_steady(
+  proof battery.is_steady_in_range(
     @battery, @inflow.lowest_ready, @inflow.ready_limit, @inflow.voltage,
   )
 
@@ -91,6 +95,12 @@ pub inline fn Supply.recharge(edit self) {
 
   // It never overshoots. Without these steps, the proof needs a long search.
   prove @capacitor / @microfarads <= ceiling
+}
+
+spec fn plain_flow(battery: Battery, capacitor: Int, microfarads: Microfarads) -> Int {
+  shortfall = max(battery.voltage() * microfarads - capacitor, 0)
+  time_constant_micros = battery.milliohms() * microfarads / 1000
+  min((shortfall * step_micros).ceil_div(time_constant_micros + step_micros), battery.ready)
 }
 
 // Draws a part's current from the capacitor for one step, and puts it on that part's bill.
@@ -201,6 +211,8 @@ spec fn Inflow.is_right_for(self, battery: Battery, microfarads: Microfarads) ->
   @fraction.numerator == step_micros
     and @level == @voltage * microfarads
     and battery.has_steady_range(@lowest_ready, @ready_limit, @voltage)
+    and @fraction.denominator
+      == battery.milliohms_with(@lowest_ready) * microfarads / 1000 + step_micros
 }
 
 inline fn Inflow.suits(self, ready: Int) -> Bool { @lowest_ready <= ready < @ready_limit }
