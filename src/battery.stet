@@ -131,6 +131,10 @@ pub inline fn seeped(total: Int, ready: Int) -> Int {
   ready - ((ready - (total >> parts_bits)) >> recovery_bits)
 }
 
+pub spec fn Battery.can_hold(self, total: Int, ready: Int) -> Bool {
+  total <= @total and 0 <= ready * parts <= total
+}
+
 // The same battery at a later time.
 pub inline fn Battery.holding(self, total: Int, ready: Int) -> Battery {
   require total <= @total, 0 <= ready <= total >> parts_bits

@@ -36,7 +36,9 @@ pub inline fn Fraction.share_of(self, amount: Int) -> Int {
   if u64(amount) <= @exact_limit {
     spec reciprocal = Int(u64.max_value()) / @denominator
     proof short_reciprocal_is_exact(amount * @numerator, @denominator, reciprocal)
-    return Int(u64(amount).mul_high(@multiplier)) + 1
+
+    // This never wraps. It's written this way to keep guards out of the stretches.
+    return Int.wrap(u64(amount).mul_high(@multiplier)) +% 1
   }
 
   (amount * @numerator - 1) / @denominator + 1

@@ -51,15 +51,17 @@ inline fn Toy.stay_off(
 ) -> Size {
   high = @thresholds.high
   clock_phase = u16(@oscillator.phase)
-  var motor = @motor
-  steps = @supply.feed(max_steps, (at, voltage) => {
-    if voltage >= high or (is_turning and motor.is_about_to_stop()) { return none }
+  var feed = Feed(@supply), motor = @motor, steps: Size = 0
+  while steps < max_steps {
+    offer = feed.offer() else break
+    if offer.voltage >= high or (is_turning and motor.is_about_to_stop()) { break }
 
-    hear(at, Sound { clock_phase, motor_speed: if is_turning { coast(edit motor) } else { 0 } })
-    Loads {}
-  })
+    hear(steps, Sound { clock_phase, motor_speed: if is_turning { coast(edit motor) } else { 0 } })
+    feed.accept(offer, Loads {})
+    steps += 1
+  }
 
-  @motor = motor
+  (@supply, @motor) = (feed.supply(), motor)
   steps
 }
 
@@ -70,18 +72,20 @@ inline fn Toy.stay_asleep(
   is_turning: Bool,
 ) -> Size {
   lowest = @lowest_steady_voltage()
-  var motor = @motor, oscillator = @oscillator
-  steps = @supply.feed(max_steps, (at, voltage) => {
-    if voltage < lowest or (is_turning and motor.is_about_to_stop()) { return none }
+  var feed = Feed(@supply), motor = @motor, oscillator = @oscillator, steps: Size = 0
+  while steps < max_steps {
+    offer = feed.offer() else break
+    if offer.voltage < lowest or (is_turning and motor.is_about_to_stop()) { break }
 
-    rate = clock.rate_at(voltage)
+    rate = clock.rate_at(offer.voltage)
     motor_speed = if is_turning { coast(edit motor) } else { 0 }
-    hear(at, Sound { clock_phase: u16(oscillator.phase), rate: u16(rate), motor_speed })
+    hear(steps, Sound { clock_phase: u16(oscillator.phase), rate: u16(rate), motor_speed })
     _ = oscillator.run(rate)
-    Loads { chip: currents.sleeping_chip }
-  })
+    feed.accept(offer, Loads { chip: currents.sleeping_chip })
+    steps += 1
+  }
 
-  (@motor, @oscillator) = (motor, oscillator)
+  (@supply, @motor, @oscillator) = (feed.supply(), motor, oscillator)
   steps
 }
 
@@ -99,14 +103,16 @@ inline fn Toy.keep_playing(
 ) -> Size {
   lowest = @lowest_steady_voltage()
   var motor = @motor, oscillator = @oscillator, sequencer = @sequencer, rate: Rate = @rate
-  var tone_phase = @tone_phase
-  steps = @supply.feed(max_steps, (at, voltage) => {
-    if voltage < lowest { return none }
+  var feed = Feed(@supply), tone_phase = @tone_phase, steps: Size = 0
+  while steps < max_steps {
+    offer = feed.offer() else break
+    voltage = offer.voltage
+    if voltage < lowest { break }
 
     likely_ticks = oscillator.ticks_at(rate)
     rate = clock.rate_at(voltage)
     ticks = corrected(likely_ticks, oscillator.ticks_at(rate))
-    if not sequencer.hold(ticks) { return none }
+    if not sequencer.hold(ticks) { break }
 
     clock_phase = oscillator.phase
     _ = oscillator.run(rate)
@@ -123,7 +129,7 @@ inline fn Toy.keep_playing(
       },
     }
 
-    hear(at, Sound {
+    hear(steps, Sound {
       clock_phase: u16(clock_phase),
       rate: u16(rate),
       gain: gain_at(voltage, loudness),
@@ -132,9 +138,11 @@ inline fn Toy.keep_playing(
       motor_speed: if is_turning { motor.speed() } else { 0 },
     })
 
-    loads
-  })
+    feed.accept(offer, loads)
+    steps += 1
+  }
 
+  @supply = feed.supply()
   (@motor, @oscillator, @sequencer, @tone_phase) = (motor, oscillator, sequencer, tone_phase)
   steps
 }

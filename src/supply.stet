@@ -1,10 +1,13 @@
 // The battery, the storage capacitor that it fills, and the bill for all that's drawn from them.
+part feed
+
 import ./battery { Battery }
 import ./fraction { Fraction }
 import ./units { Microvolts, Picocoulombs, full_voltage, step_micros }
 
 // The smallest capacitor can carry everything in the toy for one step.
-pub type Microfarads = Int where 47 <= it <= 1_000_000
+const min_microfarads = 47
+pub type Microfarads = Int where min_microfarads <= it <= 1_000_000
 
 // No part of the toy draws more than an amp.
 pub type Microamps = Int where 0 <= it <= 1_000_000
@@ -58,8 +61,7 @@ pub fn Supply.drawn_by(self, part: Part) -> Picocoulombs { @bills[Int(part)] }
 pub inline fn Supply.voltage(self) -> Microvolts {
   claim result == @capacitor / @microfarads
 
-  proof long_reciprocal_is_exact(@capacitor, @microfarads, Int(@per_microfarad))
-  voltage_of(@capacitor, @per_microfarad)
+  @voltage_of(@capacitor)
 }
 
 // The toy will never see more than this, however long it rests.
@@ -119,56 +121,15 @@ pub fn Supply.draw(edit self, part: Part, current: Microamps) {
   @bills[Int(part)] += charge
 }
 
-// Takes up to `max_steps` steps, and returns how many. Each recharges, and then draws what `demand`
-// asks for, given the step's number and the voltage. The capacitor has to be able to pay for that.
-// It stops short of a step for which `demand` returns none, or that the battery can't keep up with.
-//
-// This is the program's busiest loop, so it works on bare numbers and does the books at the end.
-pub inline fn Supply.feed(
-  edit self,
-  max_steps: Size,
-  demand: fn(Size, Microvolts) -> Loads?,
-) -> Size {
-  claim result <= max_steps and @initial == old @initial
-  claim @stored() <= (old self).stored()
+// The conversions never wrap. They're written this way to keep guards out of the stretches.
+inline fn Supply.voltage_of(self, charge: Int) -> Microvolts {
+  proved require 0 <= charge <= full_voltage * @microfarads
 
-  var total: Int = @battery.charge(), ready: Int = @battery.ready, capacitor: Int = @capacitor
-  var chip = 0, speaker = 0, lamps = 0, motor = 0, steps: Size = 0
-  while steps < max_steps {
-    invariant total + capacitor + (chip + speaker + lamps + motor) * step_micros == @stored()
-    invariant chip >= 0 and speaker >= 0 and lamps >= 0 and motor >= 0
-    invariant @inflow.is_right_for(@battery, @microfarads)
-    invariant capacitor <= full_voltage * @microfarads
+  claim never panics
+  claim result == charge / @microfarads and result * min_microfarads <= charge
 
-    seeped = battery.seeped(total, ready)
-    if not @inflow.suits(seeped) {
-      @inflow.update(@battery.holding(total, seeped), @microfarads)
-    }
-
-    flow = @inflow.fraction.share_of(@inflow.level - capacitor)
-    prove @inflow.level <= full_voltage * @microfarads
-    if flow > seeped { break }
-
-    recharged = capacitor + flow
-    loads = demand(steps, voltage_of(recharged, @per_microfarad)) else break
-    total -= flow
-    ready = seeped - flow
-    capacitor = recharged - (loads.lamps + loads.motor + loads.chip + loads.speaker) * step_micros
-    chip += loads.chip
-    speaker += loads.speaker
-    lamps += loads.lamps
-    motor += loads.motor
-    steps += 1
-  }
-
-  @battery = @battery.holding(total, ready)
-  @capacitor = capacitor
-  for part, microamps in [chip, speaker, lamps, motor] { @bills[part] += microamps * step_micros }
-  steps
-}
-
-inline fn voltage_of(charge: Int, per_microfarad: u64) -> Microvolts {
-  Int(u64(charge).mul_high(per_microfarad))
+  proof long_reciprocal_is_exact(charge, @microfarads, Int(@per_microfarad))
+  Int.wrap(u64.wrap(charge).mul_high(@per_microfarad))
 }
 
 proof fn long_reciprocal_is_exact(number: Int, divisor: Int, reciprocal: Int) {

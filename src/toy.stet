@@ -9,7 +9,7 @@ import ./rom { Rom }
 import ./sequencer { Level, Sequencer, full_level }
 import ./sound { Gain, Sound, speaker_peak }
 import ./supervisor { Thresholds }
-import ./supply { Loads, Part, Supply }
+import ./supply { Feed, Loads, Part, Supply }
 import ./units { Microvolts, full_voltage, samples_per_step, step_micros, steps_per_second }
 
 // A finger stays down for a tenth of a second, so a chip that starts in that time still sees it.
