@@ -23,21 +23,22 @@ pub fn Playback.ending(self) -> Ending? {
 
 // Plays up to this many steps, and calls `on_event` with each event. It's quicker than `listen`.
 pub fn Playback.watch<E>(edit self, steps: Size, on_event: fn(Event) fails E) {
-  @play(steps, on_event, hear: (_, _) => {})
+  var no_sounds = List<Sound>()
+  @play(steps, edit no_sounds, on_event)
 }
 
 // Plays a step for each of the sounds, unless it ends first, and returns how many it has set.
 pub fn Playback.listen(edit self, edit sounds: [Sound]) -> Size {
   first = @steps
-  @play(sounds.size, on_event: _ => {}, hear: (at, sound) => { sounds[at] = sound })
+  @play(sounds.size, edit sounds, on_event: _ => {})
   @steps - first
 }
 
 inline fn Playback.play<E>(
   edit self,
   steps: Size,
+  edit sounds: [Sound],
   on_event: fn(Event) fails E,
-  hear: fn(Size, Sound),
 ) {
   claim identical(@toy.rom, old @toy.rom) and @toy.supply.initial == old @toy.supply.initial
   claim @toy.supply.stored() <= (old @toy.supply).stored()
@@ -52,8 +53,8 @@ inline fn Playback.play<E>(
     }
 
     until = min(end, @schedule.next_step() else end)
-    done = @steps - first
-    @steps += @toy.run(until - @steps, (at, sound) => hear(done + at, sound))
+    heard = min(@steps - first, sounds.size)
+    @steps += @toy.run(until - @steps, edit sounds[heard..])
     if @toy.is_on != was_on {
       kind: EventKind = if @toy.is_on { :start(@toy.voltage) } else { :reset(@toy.voltage) }
       on_event(Event { step: @steps - 1, kind })

@@ -2,10 +2,10 @@
 // an instruction. Each kind of stretch gets a loop of its own, with only the parts that are moving.
 part of toy
 
-// Does the same as calling `step` up to `max_steps` times, and returns how many. It calls `hear`
-// with each step's number and sound. Only the last of the steps can switch the toy on or off, put
-// it to sleep, leave it dead, or stop the motor of a toy that isn't playing.
-pub inline fn Toy.run(edit self, max_steps: Size, hear: fn(Size, Sound)) -> Size {
+// Does the same as calling `step` up to `max_steps` times, and returns how many. It sets a sound
+// for each step, as far as `sounds` goes. Only the last of the steps can switch the toy on or off,
+// put it to sleep, leave it dead, or stop the motor of a toy that isn't playing.
+pub inline fn Toy.run(edit self, max_steps: Size, edit sounds: [Sound]) -> Size {
   require max_steps > 0
 
   claim 1 <= result <= max_steps
@@ -18,37 +18,32 @@ pub inline fn Toy.run(edit self, max_steps: Size, hear: fn(Size, Sound)) -> Size
     @supply.is_sure_to_reach(@thresholds.high)
   }
 
-  steps = if is_steady { @run_stretch(max_steps - 1, hear) } else { 0 }
+  steps = if is_steady { @run_stretch(max_steps - 1, edit sounds) } else { 0 }
   @held_button = still_held(@held_button, steps)
   @step()
-  hear(steps, @sound())
+  record(edit sounds, steps, @sound())
   steps + 1
 }
 
 // Takes steps for as long as they're uneventful, and returns how many. It leaves `voltage` and
 // `rate` as they were, for the step after it to set.
-fn Toy.run_stretch(edit self, max_steps: Size, hear: fn(Size, Sound)) -> Size {
+fn Toy.run_stretch(edit self, max_steps: Size, edit sounds: [Sound]) -> Size {
   // Passing `is_turning` as a literal leaves the motor's code out of the loops that don't need it.
   is_turning = @sequencer.is_motor_on or not @motor.is_at_rest()
   match (@is_on, @sequencer.is_asleep, is_turning) {
-    (false, _, false) => @stay_off(max_steps, hear, is_turning: false)
-    (false, _, true) => @stay_off(max_steps, hear, is_turning: true)
-    (true, true, false) => @stay_asleep(max_steps, hear, is_turning: false)
-    (true, true, true) => @stay_asleep(max_steps, hear, is_turning: true)
-    (true, false, false) => @keep_playing(max_steps, hear, is_turning: false)
-    (true, false, true) => @keep_playing(max_steps, hear, is_turning: true)
+    (false, _, false) => @stay_off(max_steps, edit sounds, is_turning: false)
+    (false, _, true) => @stay_off(max_steps, edit sounds, is_turning: true)
+    (true, true, false) => @stay_asleep(max_steps, edit sounds, is_turning: false)
+    (true, true, true) => @stay_asleep(max_steps, edit sounds, is_turning: true)
+    (true, false, false) => @keep_playing(max_steps, edit sounds, is_turning: false)
+    (true, false, true) => @keep_playing(max_steps, edit sounds, is_turning: true)
   }
 }
 
 // Above this the chip stays on, its clock runs, and even the smallest capacitor can pay for a step.
 fn Toy.lowest_steady_voltage(self) -> Microvolts { max(@thresholds.low, clock.stall_voltage) }
 
-inline fn Toy.stay_off(
-  edit self,
-  max_steps: Size,
-  hear: fn(Size, Sound),
-  is_turning: Bool,
-) -> Size {
+inline fn Toy.stay_off(edit self, max_steps: Size, edit sounds: [Sound], is_turning: Bool) -> Size {
   high = @thresholds.high
   clock_phase = u16(@oscillator.phase)
   var feed = Feed(@supply), motor = @motor, steps: Size = 0
@@ -56,7 +51,11 @@ inline fn Toy.stay_off(
     offer = feed.offer() else break
     if offer.voltage >= high or (is_turning and motor.is_about_to_stop()) { break }
 
-    hear(steps, Sound { clock_phase, motor_speed: if is_turning { coast(edit motor) } else { 0 } })
+    record(edit sounds, steps, Sound {
+      clock_phase,
+      motor_speed: if is_turning { coast(edit motor) } else { 0 },
+    })
+
     feed.accept(offer, Loads {})
     steps += 1
   }
@@ -68,7 +67,7 @@ inline fn Toy.stay_off(
 inline fn Toy.stay_asleep(
   edit self,
   max_steps: Size,
-  hear: fn(Size, Sound),
+  edit sounds: [Sound],
   is_turning: Bool,
 ) -> Size {
   lowest = @lowest_steady_voltage()
@@ -79,7 +78,12 @@ inline fn Toy.stay_asleep(
 
     rate = clock.rate_at(offer.voltage)
     motor_speed = if is_turning { coast(edit motor) } else { 0 }
-    hear(steps, Sound { clock_phase: u16(oscillator.phase), rate: u16(rate), motor_speed })
+    record(edit sounds, steps, Sound {
+      clock_phase: u16(oscillator.phase),
+      rate: u16(rate),
+      motor_speed,
+    })
+
     _ = oscillator.run(rate)
     feed.accept(offer, Loads { chip: currents.sleeping_chip })
     steps += 1
@@ -87,6 +91,10 @@ inline fn Toy.stay_asleep(
 
   (@supply, @motor, @oscillator) = (feed.supply(), motor, oscillator)
   steps
+}
+
+inline fn record(edit sounds: [Sound], at: Size, sound: Sound) {
+  if at < sounds.size { sounds[at] = sound }
 }
 
 // Returns its speed after a step with no power.
@@ -98,7 +106,7 @@ inline fn coast(edit motor: Motor) -> u32 {
 inline fn Toy.keep_playing(
   edit self,
   max_steps: Size,
-  hear: fn(Size, Sound),
+  edit sounds: [Sound],
   is_turning: Bool,
 ) -> Size {
   lowest = @lowest_steady_voltage()
@@ -129,7 +137,7 @@ inline fn Toy.keep_playing(
       },
     }
 
-    hear(steps, Sound {
+    record(edit sounds, steps, Sound {
       clock_phase: u16(clock_phase),
       rate: u16(rate),
       gain: gain_at(voltage, loudness),

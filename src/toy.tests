@@ -127,7 +127,7 @@ test "running in stretches gives the same steps and sounds, and stops at every c
     }
 
     before = outlook(toy)
-    count = toy.run(sounds.size, (at, sound) => { sounds[at] = sound })
+    count = toy.run(sounds.size, edit sounds)
     for sound in sounds[..count] {
       expect outlook(stepped) == before
       stepped.step()
