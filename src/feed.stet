@@ -109,12 +109,16 @@ pub spec fn Loads.are_affordable_at(self, voltage: Microvolts) -> Bool {
 }
 
 pub spec fn Supply.recharged(self) -> Supply {
+  opaque
+
   var next = self
   next.recharge()
   next
 }
 
 pub spec fn Supply.drawn_on(self, loads: Loads) -> Supply {
+  opaque
+
   var next = self
   next.draw(:chip, loads.chip)
   next.draw(:speaker, loads.speaker)

@@ -44,6 +44,8 @@ pub spec fn Motor.current_at(self, voltage: Microvolts) -> Int {
 pub inline fn Motor.run(edit self, voltage: Microvolts) -> Microamps {
   claim result == (old self).current_at(voltage)
   claim if voltage == 0 { result == 0 }
+  claim if voltage == 0 and (old self).is_at_rest() { self == old self }
+  claim if not (old self).is_about_to_stop() { (old self).speed() > 0 and @speed() > 0 }
 
   @angle +%= @speed() * samples_per_step
   current = max(voltage - @back_emf, 0) / winding_ohms
@@ -52,6 +54,12 @@ pub inline fn Motor.run(edit self, voltage: Microvolts) -> Microamps {
   // Friction can stop it, but can't turn it backward.
   @back_emf = max(@back_emf + (current - load) / inertia_microamps, 0)
   current
+}
+
+pub spec fn Motor.after(self, voltage: Microvolts) -> Motor {
+  var next = self
+  _ = next.run(voltage)
+  next
 }
 
 // Rises through the first half of a turn, and falls through the second.

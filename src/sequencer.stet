@@ -77,6 +77,8 @@ pub fn Sequencer.run(edit self, ticks: StepTicks, rom: Rom) {
 }
 
 pub spec fn Sequencer.after(self, ticks: StepTicks, rom: Rom) -> Sequencer {
+  opaque
+
   var next = self
   next.run(ticks, rom)
   next
@@ -85,6 +87,11 @@ pub spec fn Sequencer.after(self, ticks: StepTicks, rom: Rom) -> Sequencer {
 // Carries on with the present instruction. If that would finish it, this does nothing and returns
 // false.
 pub inline fn Sequencer.hold(edit self, ticks: StepTicks) -> Bool {
+  claim if not result { self == old self }
+  claim if result and not @is_asleep {
+    every rom: Rom { self == (old self).after(ticks, rom) }
+  }
+
   if ticks >= @ticks_left { return false }
 
   @envelope = faded(@envelope, @fade, ticks)

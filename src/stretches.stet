@@ -8,26 +8,44 @@ part of toy
 pub inline fn Toy.run(edit self, max_steps: Size, edit sounds: [Sound]) -> Size {
   require max_steps > 0
 
+  claim never panics
   claim 1 <= result <= max_steps
+  claim identical(self, (old self).after(result))
+  claim (old self).is_uneventful_for(result - 1)
   claim @supply.stored() <= (old @supply).stored()
   claim if not @is_on { @voltage < @thresholds.high }
 
-  is_steady = if @is_on {
-    @held_button is none and @voltage >= @lowest_steady_voltage()
-  } else {
-    @supply.is_sure_to_reach(@thresholds.high)
-  }
-
-  steps = if is_steady { @run_stretch(max_steps - 1, edit sounds) } else { 0 }
-  @held_button = still_held(@held_button, steps)
+  steps = if @is_steady() { @run_stretch(max_steps - 1, edit sounds) } else { 0 }
+  spec before = self
+  proof stand_in_steps_alike(self, (old self).after(steps))
   @step()
+  prove identical(self, before.stepped()) by { unfold before.stepped() }
   record(edit sounds, steps, @sound())
   steps + 1
+}
+
+// Whether nothing that a playback looks at between steps changes in this many.
+pub spec fn Toy.is_uneventful_for(self, steps: Int) -> Bool {
+  every step in 0..=steps { @after(step).looks_like(self) }
+}
+
+pub spec fn Toy.looks_like(self, other: Toy) -> Bool {
+  is_playing = @is_on and not @sequencer.is_asleep
+  @is_on == other.is_on
+    and @sequencer.is_asleep == other.sequencer.is_asleep
+    and @is_dead() == other.is_dead()
+    and (is_playing or (@motor.speed() == 0) == (other.motor.speed() == 0))
 }
 
 // Takes steps for as long as they're uneventful, and returns how many. It leaves `voltage` and
 // `rate` as they were, for the step after it to set.
 fn Toy.run_stretch(edit self, max_steps: Size, edit sounds: [Sound]) -> Size {
+  proved require @is_steady()
+
+  claim never panics
+  claim result <= max_steps and @stands_for((old self).after(result))
+  claim (old self).is_uneventful_for(result)
+
   // Passing `is_turning` as a literal leaves the motor's code out of the loops that don't need it.
   is_turning = @sequencer.is_motor_on or not @motor.is_at_rest()
   match (@is_on, @sequencer.is_asleep, is_turning) {
@@ -40,17 +58,41 @@ fn Toy.run_stretch(edit self, max_steps: Size, edit sounds: [Sound]) -> Size {
   }
 }
 
+fn Toy.is_steady(self) -> Bool {
+  if @is_on {
+    @held_button is none and @voltage >= @lowest_steady_voltage()
+  } else {
+    @supply.is_sure_to_reach(@thresholds.high)
+  }
+}
+
 // Above this the chip stays on, its clock runs, and even the smallest capacitor can pay for a step.
 fn Toy.lowest_steady_voltage(self) -> Microvolts { max(@thresholds.low, clock.stall_voltage) }
 
 inline fn Toy.stay_off(edit self, max_steps: Size, edit sounds: [Sound], is_turning: Bool) -> Size {
+  proved require @is_steady(), not @is_on, is_turning or @motor.is_at_rest()
+
+  claim never panics
+  claim result <= max_steps and @stands_for((old self).after(result))
+  claim (old self).is_uneventful_for(result)
+
   high = @thresholds.high
   clock_phase = u16(@oscillator.phase)
   var feed = Feed(@supply), motor = @motor, steps: Size = 0
   while steps < max_steps {
+    spec toy = (old self).after(steps)
+
+    invariant (old self).is_uneventful_for(steps)
+    invariant identical(toy.supply, feed.supply()) and toy.motor == motor
+    invariant is_turning or motor.is_at_rest()
+    invariant toy.oscillator == @oscillator and toy.tone_phase == @tone_phase
+    invariant not toy.is_on and toy.held_button == still_held(@held_button, steps)
+    invariant toy.supply.is_sure_to_reach(high)
+
     offer = feed.offer() else break
     if offer.voltage >= high or (is_turning and motor.is_about_to_stop()) { break }
 
+    proof step_while_off(toy)
     record(edit sounds, steps, Sound {
       clock_phase,
       motor_speed: if is_turning { coast(edit motor) } else { 0 },
@@ -61,6 +103,7 @@ inline fn Toy.stay_off(edit self, max_steps: Size, edit sounds: [Sound], is_turn
   }
 
   (@supply, @motor) = (feed.supply(), motor)
+  @held_button = still_held(@held_button, steps)
   steps
 }
 
@@ -70,12 +113,27 @@ inline fn Toy.stay_asleep(
   edit sounds: [Sound],
   is_turning: Bool,
 ) -> Size {
+  proved require @is_steady(), @sequencer.is_asleep, is_turning or @motor.is_at_rest()
+
+  claim never panics
+  claim result <= max_steps and @stands_for((old self).after(result))
+  claim (old self).is_uneventful_for(result)
+
   lowest = @lowest_steady_voltage()
   var feed = Feed(@supply), motor = @motor, oscillator = @oscillator, steps: Size = 0
   while steps < max_steps {
+    spec toy = (old self).after(steps)
+
+    invariant (old self).is_uneventful_for(steps)
+    invariant identical(toy.supply, feed.supply()) and toy.motor == motor
+    invariant is_turning or motor.is_at_rest()
+    invariant toy.oscillator == oscillator and toy.tone_phase == @tone_phase
+    invariant toy.is_on and toy.held_button is none and toy.sequencer == @sequencer
+
     offer = feed.offer() else break
     if offer.voltage < lowest or (is_turning and motor.is_about_to_stop()) { break }
 
+    proof step_while_on(toy)
     rate = clock.rate_at(offer.voltage)
     motor_speed = if is_turning { coast(edit motor) } else { 0 }
     record(edit sounds, steps, Sound {
@@ -109,10 +167,26 @@ inline fn Toy.keep_playing(
   edit sounds: [Sound],
   is_turning: Bool,
 ) -> Size {
+  proved require @is_steady(), @is_on, not @sequencer.is_asleep
+  proved require is_turning or (@motor.is_at_rest() and not @sequencer.is_motor_on)
+
+  claim never panics
+  claim result <= max_steps and @stands_for((old self).after(result))
+  claim (old self).is_uneventful_for(result)
+
   lowest = @lowest_steady_voltage()
   var motor = @motor, oscillator = @oscillator, sequencer = @sequencer, rate: Rate = @rate
   var feed = Feed(@supply), tone_phase = @tone_phase, steps: Size = 0
   while steps < max_steps {
+    spec toy = (old self).after(steps)
+
+    invariant (old self).is_uneventful_for(steps)
+    invariant identical(toy.supply, feed.supply()) and toy.motor == motor
+    invariant is_turning or motor.is_at_rest()
+    invariant toy.oscillator == oscillator and toy.tone_phase == tone_phase
+    invariant toy.is_on and toy.held_button is none and toy.sequencer == sequencer
+    invariant not sequencer.is_asleep and sequencer.is_motor_on == @sequencer.is_motor_on
+
     offer = feed.offer() else break
     voltage = offer.voltage
     if voltage < lowest { break }
@@ -122,6 +196,9 @@ inline fn Toy.keep_playing(
     ticks = corrected(likely_ticks, oscillator.ticks_at(rate))
     if not sequencer.hold(ticks) { break }
 
+    prove sequencer == toy.sequencer.after(ticks, toy.rom)
+    proof step_while_on(toy)
+    prove toy.stepped().sequencer == sequencer
     clock_phase = oscillator.phase
     _ = oscillator.run(rate)
     tone_phase +%= u32(ticks * sequencer.pitch)
@@ -158,8 +235,12 @@ inline fn Toy.keep_playing(
 // Returns `truth`. The processor predicts that the loop won't run, and so goes ahead with the guess
 // while the truth is still being worked out. An `if` would be compiled to a move that waits for it.
 inline fn corrected(guess: StepTicks, truth: StepTicks) -> StepTicks {
+  claim result == truth
+
   var ticks: StepTicks = guess
   while ticks != truth {
+    decreases (ticks - truth).abs()
+
     if ticks < truth { ticks += 1 } else { ticks -= 1 }
   }
 

@@ -69,7 +69,21 @@ pub fn Supply.best_voltage(self) -> Microvolts { max(@voltage(), @battery.rested
 
 // If this is true, `best_voltage` stays at least this high for as long as nothing is drawn.
 pub fn Supply.is_sure_to_reach(self, voltage: Microvolts) -> Bool {
+  claim if result { @best_voltage() >= voltage }
+
   @battery.rested_voltage_after(max(voltage * @microfarads - @capacitor, 0)) >= voltage
+}
+
+pub proof fn stays_sure_to_reach(supply: Supply, voltage: Microvolts) {
+  spec next = supply.recharged()
+
+  require supply.is_sure_to_reach(voltage), next.voltage() < voltage
+
+  claim next.is_sure_to_reach(voltage)
+
+  unfold supply.recharged()
+  prove supply.capacitor <= next.capacitor < voltage * supply.microfarads
+  prove next.stored() == supply.stored() and next.microfarads == supply.microfarads
 }
 
 // Lets the battery recover, and fill the capacitor through its own resistance, for one step.

@@ -1,6 +1,6 @@
 // The whole circuit. Voltage sets the clock, the clock drives the sequencer, the sequencer switches
 // the loads, and the loads pull the voltage down.
-part stretches
+part stretches, proofs/stretches
 
 import ./clock { Oscillator, Rate, StepTicks }
 import ./currents
@@ -15,7 +15,7 @@ import ./units { Microvolts, full_voltage, samples_per_step, step_micros, steps_
 // A finger stays down for a tenth of a second, so a chip that starts in that time still sees it.
 const press_steps = steps_per_second / 10
 
-type HeldButton { address: u16, steps_left: Int }
+type HeldButton { address: u16, steps_left: Int where it > 0 }
 
 pub type Toy {
   pub readonly rom: Rom,
@@ -113,6 +113,29 @@ pub fn Toy.step(edit self) {
   @supply.draw(:speaker, currents.speaker(@voltage, @sequencer.loudness()))
   @supply.draw(:lamps, currents.lamps(@voltage, @sequencer.lamps))
   @supply.draw(:motor, @motor.run(if @sequencer.is_motor_on { @voltage } else { 0 }))
+}
+
+pub spec fn Toy.stepped(self) -> Toy {
+  opaque
+
+  claim result.has_wiring_of(self) and result.supply.stored() <= @supply.stored()
+
+  var next = self
+  next.step()
+  next
+}
+
+// The toy after this many calls of `step`.
+pub spec fn Toy.after(self, steps: Int) -> Toy {
+  claim result.has_wiring_of(self) and result.supply.stored() <= @supply.stored()
+
+  if steps <= 0 { self } else { @after(steps - 1).stepped() }
+}
+
+pub spec fn Toy.has_wiring_of(self, other: Toy) -> Bool {
+  identical(@rom, other.rom)
+    and @thresholds == other.thresholds
+    and @supply.initial == other.supply.initial
 }
 
 // What a part asked for in the latest step, given the motor as it was before that.
