@@ -12,6 +12,7 @@ pub inline fn Toy.run(edit self, max_steps: Size, edit sounds: [Sound]) -> Size 
   claim 1 <= result <= max_steps
   claim identical(self, (old self).after(result))
   claim (old self).is_uneventful_for(result - 1)
+  claim (old self).is_recorded_in(sounds, result)
   claim @supply.stored() <= (old @supply).stored()
   claim if not @is_on { @voltage < @thresholds.high }
 
@@ -37,6 +38,11 @@ pub spec fn Toy.looks_like(self, other: Toy) -> Bool {
     and (is_playing or (@motor.speed() == 0) == (other.motor.speed() == 0))
 }
 
+// Whether these begin with the sounds of its next steps, as far as there's room.
+pub spec fn Toy.is_recorded_in(self, sounds: [Sound], steps: Int) -> Bool {
+  every at in 0..min(steps, sounds.size) { sounds[at] == @after(at).next_sound() }
+}
+
 // Takes steps for as long as they're uneventful, and returns how many. It leaves `voltage` and
 // `rate` as they were, for the step after it to set.
 fn Toy.run_stretch(edit self, max_steps: Size, edit sounds: [Sound]) -> Size {
@@ -45,6 +51,7 @@ fn Toy.run_stretch(edit self, max_steps: Size, edit sounds: [Sound]) -> Size {
   claim never panics
   claim result <= max_steps and @stands_for((old self).after(result))
   claim (old self).is_uneventful_for(result)
+  claim (old self).is_recorded_in(sounds, result)
 
   // Passing `is_turning` as a literal leaves the motor's code out of the loops that don't need it.
   is_turning = @sequencer.is_motor_on or not @motor.is_at_rest()
@@ -75,6 +82,7 @@ inline fn Toy.stay_off(edit self, max_steps: Size, edit sounds: [Sound], is_turn
   claim never panics
   claim result <= max_steps and @stands_for((old self).after(result))
   claim (old self).is_uneventful_for(result)
+  claim (old self).is_recorded_in(sounds, result)
 
   high = @thresholds.high
   clock_phase = u16(@oscillator.phase)
@@ -83,6 +91,7 @@ inline fn Toy.stay_off(edit self, max_steps: Size, edit sounds: [Sound], is_turn
     spec toy = (old self).after(steps)
 
     invariant (old self).is_uneventful_for(steps)
+    invariant (old self).is_recorded_in(sounds, steps)
     invariant identical(toy.supply, feed.supply()) and toy.motor == motor
     invariant is_turning or motor.is_at_rest()
     invariant toy.oscillator == @oscillator and toy.tone_phase == @tone_phase
@@ -118,6 +127,7 @@ inline fn Toy.stay_asleep(
   claim never panics
   claim result <= max_steps and @stands_for((old self).after(result))
   claim (old self).is_uneventful_for(result)
+  claim (old self).is_recorded_in(sounds, result)
 
   lowest = @lowest_steady_voltage()
   var feed = Feed(@supply), motor = @motor, oscillator = @oscillator, steps: Size = 0
@@ -125,6 +135,7 @@ inline fn Toy.stay_asleep(
     spec toy = (old self).after(steps)
 
     invariant (old self).is_uneventful_for(steps)
+    invariant (old self).is_recorded_in(sounds, steps)
     invariant identical(toy.supply, feed.supply()) and toy.motor == motor
     invariant is_turning or motor.is_at_rest()
     invariant toy.oscillator == oscillator and toy.tone_phase == @tone_phase
@@ -133,7 +144,7 @@ inline fn Toy.stay_asleep(
     offer = feed.offer() else break
     if offer.voltage < lowest or (is_turning and motor.is_about_to_stop()) { break }
 
-    proof step_while_on(toy)
+    proof step_while_asleep(toy)
     rate = clock.rate_at(offer.voltage)
     motor_speed = if is_turning { coast(edit motor) } else { 0 }
     record(edit sounds, steps, Sound {
@@ -173,6 +184,7 @@ inline fn Toy.keep_playing(
   claim never panics
   claim result <= max_steps and @stands_for((old self).after(result))
   claim (old self).is_uneventful_for(result)
+  claim (old self).is_recorded_in(sounds, result)
 
   lowest = @lowest_steady_voltage()
   var motor = @motor, oscillator = @oscillator, sequencer = @sequencer, rate: Rate = @rate
@@ -181,6 +193,7 @@ inline fn Toy.keep_playing(
     spec toy = (old self).after(steps)
 
     invariant (old self).is_uneventful_for(steps)
+    invariant (old self).is_recorded_in(sounds, steps)
     invariant identical(toy.supply, feed.supply()) and toy.motor == motor
     invariant is_turning or motor.is_at_rest()
     invariant toy.oscillator == oscillator and toy.tone_phase == tone_phase

@@ -155,6 +155,8 @@ spec fn Toy.current_of(self, part: Part, motor: Motor) -> Int {
 
 // The sound of the step that it has just taken.
 pub fn Toy.sound(self) -> Sound {
+  claim never panics
+
   Sound {
     clock_phase: u16((@oscillator.phase - @rate * samples_per_step).floor_mod(clock.tick)),
     rate: u16(@rate),
@@ -163,6 +165,12 @@ pub fn Toy.sound(self) -> Sound {
     pitch: u32(@sequencer.pitch),
     motor_speed: @motor.speed(),
   }
+}
+
+pub spec fn Toy.next_sound(self) -> Sound {
+  opaque
+
+  @stepped().sound()
 }
 
 inline fn gain_at(voltage: Microvolts, loudness: Level) -> Gain {

@@ -31,11 +31,14 @@ proof fn step_while_off(toy: Toy) {
   claim not next.is_on and identical(next.supply, toy.supply.recharged().drawn_on(Loads {}))
   claim next.oscillator == toy.oscillator and next.tone_phase == toy.tone_phase
   claim next.motor == toy.motor.after(0) and next.held_button == still_held(toy.held_button, 1)
+  claim toy.next_sound()
+    == Sound { clock_phase: u16(toy.oscillator.phase), motor_speed: next.motor.speed() }
   claim if toy.supply.is_sure_to_reach(toy.thresholds.high) {
     next.supply.is_sure_to_reach(toy.thresholds.high)
   }
 
   unfold toy.stepped()
+  unfold toy.next_sound()
   prove identical(next.supply, toy.supply.recharged())
   if toy.supply.is_sure_to_reach(toy.thresholds.high) {
     supply.stays_sure_to_reach(toy.supply, toy.thresholds.high)
@@ -61,5 +64,38 @@ proof fn step_while_on(toy: Toy) {
     motor: next.current_of(:motor, toy.motor),
   }))
 
+  claim toy.next_sound() == Sound {
+    clock_phase: u16(toy.oscillator.phase),
+    rate: u16(next.rate),
+    gain: gain_at(voltage, next.sequencer.loudness()),
+    voice: next.sequencer.voice,
+    pitch: u32(next.sequencer.pitch),
+    motor_speed: next.motor.speed(),
+  }
+
   unfold toy.stepped()
+  unfold toy.next_sound()
+}
+
+proof fn step_while_asleep(toy: Toy) {
+  spec next = toy.stepped()
+  spec voltage = toy.supply.recharged().voltage()
+  spec rate = clock.rate_at(voltage)
+
+  require toy.sequencer.is_asleep, toy.held_button is none, voltage >= toy.thresholds.low
+
+  claim next.is_on and next.held_button is none and next.motor == toy.motor.after(0)
+  claim next.sequencer == toy.sequencer and next.tone_phase == toy.tone_phase
+  claim next.oscillator.phase == (toy.oscillator.phase + rate * samples_per_step) % clock.tick
+  claim identical(next.supply, toy.supply.recharged()
+    .drawn_on(Loads { chip: currents.sleeping_chip }))
+  claim toy.next_sound() == Sound {
+    clock_phase: u16(toy.oscillator.phase),
+    rate: u16(rate),
+    motor_speed: next.motor.speed(),
+  }
+
+  step_while_on(toy)
+  unfold toy.sequencer.after(toy.oscillator.ticks_at(rate), toy.rom)
+  prove next.sequencer == toy.sequencer and next.sequencer.loudness() == 0
 }
