@@ -56,15 +56,13 @@ fn Options.playback(self, take tune: Tune) -> Playback {
   }
 
   thresholds = Thresholds { low: @reset_below.units * 1000, high: @restart_at.units * 1000 }
-  Playback {
-    schedule: Schedule(@presses, tune),
-    toy: Toy(Rom(tune, @crossings), thresholds, Supply(Battery(condition), @capacitor)),
-    max_steps: @max_steps(),
-  }
+  schedule = Schedule(@presses, tune)
+  toy = Toy(Rom(tune, @crossings), thresholds, Supply(Battery(condition), @capacitor))
+  Playback(toy, schedule, @max_steps())
 }
 
-fn Options.max_steps(self) -> Int {
-  wanted = @length.map(length => steps_in(length)) else Int.max_value()
+fn Options.max_steps(self) -> Size {
+  wanted = @length.map(length => steps_in(length)) else Size.largest()
   if @out is none { wanted } else { min(wanted, recording.max_steps) }
 }
 

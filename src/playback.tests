@@ -6,8 +6,8 @@ import ./supervisor { Thresholds }
 import ./supply { Supply }
 
 fn play(take toy: Toy, max_steps: Int) -> Playback {
-  var playback = Playback { schedule: Schedule([], toy.rom.tune), toy, max_steps }
-  playback.watch(max_steps, _ => {})
+  var playback = Playback(toy, Schedule([], toy.rom.tune), max_steps)
+  while playback.ending() is none { _ = playback.watch(max_steps) }
   playback
 }
 
@@ -31,10 +31,8 @@ test "any playback has the plain model's events and ending" (batch_size: u8) {
   texts = ["a@0.{Sim.below(1000)}", "b@0.{Sim.below(100)}+0.{1 + Sim.below(999)}", "a@0+0.001"]
   presses = texts[..Sim.below(4)].map(text => Press.read(text) else panic("it's a press"))
   var schedule = Schedule(presses, toy.rom.tune)
-  var playback = Playback { toy, schedule, max_steps: Sim.below(5000) }, events = List<Event>()
-  while playback.ending() is none {
-    playback.watch(1 + 4 * Int(batch_size), event => events.push(event))
-  }
+  var playback = Playback(toy, schedule, Sim.below(5000)), events = List<Event>()
+  while playback.ending() is none { events.append(playback.watch(1 + 4 * Int(batch_size))) }
 
   var expected = List<Event>(), step = 0
   while step < playback.max_steps {

@@ -85,8 +85,7 @@ fn Results.steps(self) -> Int fails io.Error {
 fn scout(playback: Playback, section_steps: Size) {
   var reporter = Reporter(playback)
   while not reporter.is_finished {
-    var section = copy reporter.playback
-    section.max_steps = min(section.max_steps, section.steps + section_steps)
+    section = reporter.playback.section(section_steps)
     if not Outcome.has_failed() { _ = queue.put(sections, section) }
     reporter.run(section_steps)
   }

@@ -5,7 +5,7 @@ import ./samples { any_twins, strong, toy_with }
 
 fn recorded_in_order(playback: Playback) -> List<u8> {
   var finished = copy playback, bytes = List<u8>()
-  finished.watch(playback.max_steps, _ => {})
+  while finished.ending() is none { _ = finished.watch(playback.max_steps) }
   write_in_order(playback, finished.steps, piece => bytes.extend(piece))
   bytes
 }
@@ -31,11 +31,28 @@ test "sections that are recorded at once make the same file as one core does" (s
     with scenarios {
   (toy, _) = any_twins()
   schedule = Schedule([Press { button: "a", at: 0.1, period: 0.25 }], toy.rom.tune)
-  expect_sections_to_join(Playback { toy, schedule, max_steps: Sim.below(2000) }, 20 + Int(size))
+  expect_sections_to_join(Playback(toy, schedule, Sim.below(2000)), 20 + Int(size))
 }
 
 test "long silences read back as zeros, even at the end" with scenarios {
   toy = toy_with("play A4:0.1 -:1 A4:0.1 -:7 A4:0.1 -:9", strong)
-  playback = Playback { schedule: Schedule([], toy.rom.tune), toy, max_steps: 15_000 }
+  playback = Playback(toy, Schedule([], toy.rom.tune), 15_000)
   expect_sections_to_join(playback, each(4096, 100_000))
+}
+
+test "a flood of presses is handed over in batches, and sounds like the last of each moment's" {
+  toy = toy_with("button a\nplay A4\nbutton b\nplay A5", strong)
+  last = Press { button: "b", at: 0, period: 0.002 }
+  presses = List.filled(99, Press { ..last, button: "a" }) + [last]
+  var flooded = Playback(toy, Schedule(presses, toy.rom.tune), 300), pressed = 0
+  expect recorded_in_order(flooded)
+    == recorded_in_order(Playback(toy, Schedule([last], toy.rom.tune), 300))
+
+  while flooded.ending() is none {
+    events = flooded.watch(300)
+    expect events.size < 400
+    pressed += events.count(event => event.kind is :press(_, _))
+  }
+
+  expect pressed == 100 * 75
 }

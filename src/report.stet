@@ -24,10 +24,11 @@ pub fn Reporter.run(edit self, steps: Size = 1 << 16) {
   require not @is_finished
 
   edit log = @log
-  @playback.watch(steps, event => {
-    log.add(event)
+  end = @playback.steps + steps
+  while @playback.steps < end and @playback.ending() is none {
+    for event in @playback.watch(end - @playback.steps) { log.add(event) }
     if log.text.size >= bytes_per_piece { log.print() }
-  })
+  }
 
   ending = @playback.ending() else return
   begin_line(edit log.text, @playback.steps)
