@@ -31,10 +31,19 @@ pub data UnknownButton { name: Text }
 pub data DuePress { step: Int, position: Int, address: u16, press: Press }
 
 pub type Schedule { queue: Heap<DuePress> }
+  claim is_heap(@queue.items(), is_earlier)
 
 pub fn Schedule.new(presses: [Press], tune: Tune) -> Schedule {
+  claim succeeds == presses.all(press => tune.buttons.has(press.button))
+  claim if succeeds {
+    result.pending().size == presses.size and has_each(result.pending(), presses, tune)
+  }
+
   var queue = Heap<DuePress>()
   for position, press in presses {
+    invariant is_heap(queue.items(), is_earlier)
+    invariant queue.size == position and has_each(queue.items(), presses[..position], tune)
+
     address = tune.buttons.get(press.button) else fail UnknownButton { name: press.button }
     queue.push(DuePress { step: steps_in(press.at), position, address, press }, is_earlier)
   }
@@ -42,12 +51,38 @@ pub fn Schedule.new(presses: [Press], tune: Tune) -> Schedule {
   Schedule { queue }
 }
 
+spec fn has_each(pending: [DuePress], presses: [Press], tune: Tune) -> Bool {
+  every position, press in presses {
+    tune.buttons.get(press.button) is some(address)
+      and pending.has(DuePress { step: steps_in(press.at), position, address, press })
+  }
+}
+
+// The next time of each press that's still to come, in no particular order.
+pub spec fn Schedule.pending(self) -> [DuePress] { @queue.items() }
+
 pub fn Schedule.is_empty(self) -> Bool { @queue.is_empty() }
 
 pub fn Schedule.next_step(self) -> Int? { @queue.peek()?.step }
 
 // Returns the next press that's due by this step. One that repeats is queued again.
-pub inline fn Schedule.take_due(edit self, step: Int) -> DuePress? {
+pub inline fn Schedule.take_due(edit self, step: Size) -> DuePress? {
+  spec before = (old self).pending()
+
+  claim never panics
+  claim if result is none {
+    identical(self, old self) and every other in before { other.step > step }
+  }
+
+  claim if result is some(due) {
+    due.step <= step and every other in before {
+      due.step < other.step or (due.step == other.step and due.position <= other.position)
+    }
+  }
+
+  claim if result is some(due) { is_permutation(@pending() + [due], before + due.repeat()) }
+  claim if result is not none { @backlog(step) < (old self).backlog(step) }
+
   if (try @queue.peek()).step > step { return none }
 
   due = try @queue.pop(is_earlier)
@@ -56,6 +91,20 @@ pub inline fn Schedule.take_due(edit self, step: Int) -> DuePress? {
   }
 
   due
+}
+
+spec fn DuePress.repeat(self) -> [DuePress] {
+  require @step <= Size.largest()
+
+  period = @press.period else return []
+  [DuePress { ..self, step: @step + steps_in(period) }]
+}
+
+// This shrinks with each press that's taken, so only so many can be due.
+pub spec fn Schedule.backlog(self, step: Int) -> Int {
+  claim result >= 0
+
+  @pending().sum(due => max(step + 1 - due.step, 0))
 }
 
 fn is_earlier(a: DuePress, b: DuePress) -> Bool { (a.step, a.position) < (b.step, b.position) }
