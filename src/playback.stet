@@ -1,4 +1,6 @@
 // Runs a toy from the moment its battery goes in until there's nothing more to hear.
+part model, proofs/playback
+
 import ./presses { Schedule }
 import ./sound { Sound }
 import ./toy { Toy }
@@ -17,15 +19,30 @@ pub type Playback {
   pub readonly schedule: Schedule,
   pub readonly max_steps: Size,
   pub readonly steps: Size = 0,
+  pub readonly start: ProofOnly<Model>,
 }
   claim @steps <= @max_steps
+  // It's where single steps would have led, and hasn't played past its ending.
+  claim identical(@toy, @start.after(@steps).toy)
+  claim identical(@schedule, @start.after(@steps).schedule)
+  claim every step in 0..@steps { not @start.after(step).is_over() }
+  claim every method {
+    identical(@start, old @start) and @max_steps == old @max_steps
+  }
 
 pub fn Playback.new(take toy: Toy, take schedule: Schedule, max_steps: Size) -> Playback {
-  Playback { toy, schedule, max_steps }
+  claim identical(result.start, Model { toy, schedule })
+  claim result.steps == 0 and result.max_steps == max_steps
+
+  Playback { start: proof_only(Model { toy, schedule }), toy, schedule, max_steps }
 }
+
+pub spec fn Playback.events(self) -> [Event] { @start.after(@steps).events }
 
 // Returns a copy whose time is up after this many more steps, if not before.
 pub fn Playback.section(self, steps: Size) -> Playback {
+  claim identical(result.start, @start) and result.steps == @steps
+
   Playback { ..self, max_steps: min(@max_steps, @steps + steps) }
 }
 
@@ -41,6 +58,9 @@ pub fn Playback.ending(self) -> Ending? {
 
 // Plays up to this many steps, and returns their events. It's quicker than `listen`.
 pub fn Playback.watch(edit self, steps: Size) -> List<Event> {
+  claim never panics
+  claim @events() == (old self).events() + result
+
   var no_sounds = List<Sound>()
   @play(steps, edit no_sounds)
 }
@@ -55,11 +75,19 @@ pub fn Playback.listen(edit self, edit sounds: [Sound]) -> Size {
 fn Playback.play(edit self, steps: Size, edit sounds: [Sound]) -> List<Event> {
   claim identical(@toy.rom, old @toy.rom) and @toy.supply.initial == old @toy.supply.initial
   claim @toy.supply.stored() <= (old @toy.supply).stored()
+  claim terminates
+  claim old @steps <= @steps <= old @steps + steps
+  claim if steps > 0 and (old self).ending() is none { @steps > old @steps }
+  claim @events() == (old self).events() + result
 
   first = @steps
   end = min(first + steps, @max_steps)
   var events = List<Event>()
   while @steps < end and @ending() is none and events.size < events_per_batch {
+    invariant @events() == (old self).events() + events
+    invariant first <= @steps <= end
+      and (@steps > first or identical(self, old self) and events.is_empty())
+
     heard = min(@steps - first, sounds.size)
     @advance(end, edit sounds[heard..], edit events)
   }
@@ -69,18 +97,41 @@ fn Playback.play(edit self, steps: Size, edit sounds: [Sound]) -> List<Event> {
 
 // Makes the presses that are due, and runs the toy until something happens or it reaches `end`.
 inline fn Playback.advance(edit self, end: Size, edit sounds: [Sound], edit events: List<Event>) {
+  proved require @steps < end <= @max_steps, @ending() is none
+
   claim identical(@toy.rom, old @toy.rom) and @toy.supply.initial == old @toy.supply.initial
   claim @toy.supply.stored() <= (old @toy.supply).stored()
-  proved require @steps < end <= @max_steps
+  claim never panics
+  claim old @steps < @steps <= end
+  claim (old events).is_prefix_of(events)
+    and @events() == (old self).events() + events[old events.size..]
 
+  spec first = @steps
+  spec pressed = @start.after(first).pressed(first)
   was_on = @toy.is_on
   while @schedule.take_due(@steps) is some(due) {
+    spec now = Model {
+      toy: @toy,
+      schedule: @schedule,
+      events: (old self).events() + events[old events.size..],
+    }
+
+    invariant (old events).is_prefix_of(events) and @toy.is_on == was_on
+    invariant identical(now.pressed(first), pressed)
+    decreases @schedule.backlog(@steps)
+
     @toy.press(due.address)
     events.push(Event { step: @steps, kind: :press(due.press.button, was_on) })
   }
 
+  prove identical(@toy, pressed.toy) and identical(@schedule, pressed.schedule)
+  prove pressed.events == (old self).events() + events[old events.size..]
   until = min(end, @schedule.next_step() else end)
-  @steps += @toy.run(until - @steps, edit sounds)
+  count = @toy.run(until - @steps, edit sounds)
+  prove count == 1 or not pressed.is_over()
+  proof skip_to(@start, first, count)
+  proof skip_over(@start, first, count)
+  @steps += count
   if @toy.is_on != was_on {
     kind: EventKind = if @toy.is_on { :start(@toy.voltage) } else { :reset(@toy.voltage) }
     events.push(Event { step: @steps - 1, kind })

@@ -63,7 +63,14 @@ pub spec fn Schedule.pending(self) -> [DuePress] { @queue.items() }
 
 pub fn Schedule.is_empty(self) -> Bool { @queue.is_empty() }
 
-pub fn Schedule.next_step(self) -> Int? { @queue.peek()?.step }
+pub fn Schedule.next_step(self) -> Int? {
+  claim (result is none) == @pending().is_empty()
+  claim if result is some(step) {
+    (any due in @pending() { due.step == step }) and every due in @pending() { due.step >= step }
+  }
+
+  @queue.peek()?.step
+}
 
 // Returns the next press that's due by this step. One that repeats is queued again.
 pub inline fn Schedule.take_due(edit self, step: Size) -> DuePress? {

@@ -13,6 +13,7 @@ pub inline fn Toy.run(edit self, max_steps: Size, edit sounds: [Sound]) -> Size 
   claim identical(self, (old self).after(result))
   claim (old self).is_uneventful_for(result - 1)
   claim (old self).is_recorded_in(sounds, result)
+  claim if old @is_on and (old self).is_pressed() { result == 1 }
   claim @supply.stored() <= (old @supply).stored()
   claim if not @is_on { @voltage < @thresholds.high }
 

@@ -50,9 +50,16 @@ pub fn Toy.is_dead(self) -> Bool { not @is_on and @supply.best_voltage() < @thre
 
 // Presses the button that starts at this address, and lets go of any other.
 pub fn Toy.press(edit self, address: u16) {
-  claim identical(self, Toy { ..old self, held_button: @held_button })
+  claim @is_same_but_for_button(old self)
+  claim @held_button is some(button) and button.address == address
 
   @held_button = HeldButton { address, steps_left: press_steps }
+}
+
+pub spec fn Toy.is_pressed(self) -> Bool { @held_button is not none }
+
+pub spec fn Toy.is_same_but_for_button(self, other: Toy) -> Bool {
+  identical(self, Toy { ..other, held_button: @held_button })
 }
 
 pub fn Toy.step(edit self) {

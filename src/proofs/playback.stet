@@ -1,0 +1,46 @@
+// Why a playback can skip ahead, and still follow its model.
+part of playback
+
+// Whether no press falls due in these steps after the first's, and only the last has anything
+// happen.
+spec fn is_quiet(start: Model, first: Size, count: Int) -> Bool {
+  pressed = start.after(first).pressed(first)
+  1 <= count <= Size.largest() - first
+    and pressed.toy.is_uneventful_for(count - 1)
+    and every due in pressed.schedule.pending() { due.step >= first + count }
+}
+
+proof fn skip_to(start: Model, first: Size, count: Int) {
+  spec pressed = start.after(first).pressed(first)
+  spec end = start.after(first + count)
+
+  require is_quiet(start, first, count)
+  decreases count
+
+  claim identical(end.toy, pressed.toy.after(count)) and identical(end.schedule, pressed.schedule)
+  claim end.events == pressed.events + switches(pressed.toy.is_on, end.toy, first + count - 1)
+
+  if count > 1 {
+    skip_to(start, first, count - 1)
+    before = start.after(first + count - 1)
+    prove identical(before.pressed(first + count - 1), before)
+    prove before.toy.is_on == pressed.toy.is_on
+  }
+}
+
+proof fn skip_over(start: Model, first: Size, count: Int) {
+  spec pressed = start.after(first).pressed(first)
+
+  require is_quiet(start, first, count)
+
+  claim if not pressed.is_over() {
+    every step in first + 1..first + count { not start.after(step).is_over() }
+  }
+
+  if not pressed.is_over() {
+    prove every step in first + 1..first + count { not start.after(step).is_over() } by {
+      skip_to(start, first, step - first)
+      prove pressed.toy.after(step - first).looks_like(pressed.toy)
+    }
+  }
+}
