@@ -41,3 +41,53 @@ pub spec fn Model.is_over(self) -> Bool {
   is_left_asleep = @toy.sequencer.is_asleep and @schedule.pending().is_empty()
   @toy.motor.speed() == 0 and (@toy.is_dead() or is_left_asleep)
 }
+
+// No rest and no press will ever start a toy that has been called dead.
+pub proof fn dead_is_for_good(start: Model, died: Size, later: Size) {
+  require start.after(died).toy.is_dead(), died <= later
+  decreases later
+
+  claim start.after(later).toy.is_dead() and not start.after(later).toy.is_on
+
+  if later > died { dead_is_for_good(start, died, later - 1) }
+}
+
+// No step makes charge, a step at rest loses none, and any other costs some.
+pub proof fn only_running_costs_charge(start: Model, steps: Size) {
+  require steps > 0
+
+  spec before = start.after(steps - 1).toy.supply.stored()
+  spec toy = start.after(steps).toy
+  claim if toy.is_on { toy.supply.stored() < before } else { toy.supply.stored() == before }
+
+  unfold start.after(steps - 1).pressed(steps - 1).toy.stepped()
+}
+
+// The events never show a start below the higher threshold or a reset at or above the lower one. At
+// any time, they have as many resets as starts, or one fewer if the toy is on.
+pub proof fn events_obey_the_thresholds(start: Model, steps: Size) {
+  spec now = start.after(steps)
+
+  require not start.toy.is_on, start.events.is_empty()
+  decreases steps
+
+  claim every event in now.events { event.obeys(start.toy.thresholds) }
+  claim starts_in(now.events) == resets_in(now.events) + Int(now.toy.is_on)
+
+  if steps > 0 {
+    events_obey_the_thresholds(start, steps - 1)
+    pressing_switches_nothing(start.after(steps - 1), steps - 1)
+  }
+}
+
+spec fn Event.obeys(self, thresholds: Thresholds) -> Bool {
+  match @kind {
+    :start(voltage) => voltage >= thresholds.high
+    :reset(voltage) => voltage < thresholds.low
+    :press(_, _) => true
+  }
+}
+
+spec fn starts_in(events: [Event]) -> Int { events.count(event => event.kind is :start(_)) }
+
+pub spec fn resets_in(events: [Event]) -> Int { events.count(event => event.kind is :reset(_)) }

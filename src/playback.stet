@@ -3,6 +3,7 @@ part model, proofs/playback
 
 import ./presses { Schedule }
 import ./sound { Sound }
+import ./supervisor { Thresholds }
 import ./toy { Toy }
 import ./units { Microvolts }
 
@@ -21,7 +22,7 @@ pub type Playback {
   pub readonly steps: Size = 0,
   pub readonly start: ProofOnly<Model>,
 }
-  claim @steps <= @max_steps
+  claim @steps <= @max_steps and not @start.toy.is_on
   // It's where single steps would have led, and hasn't played past its ending.
   claim identical(@toy, @start.after(@steps).toy)
   claim identical(@schedule, @start.after(@steps).schedule)
@@ -31,6 +32,8 @@ pub type Playback {
   }
 
 pub fn Playback.new(take toy: Toy, take schedule: Schedule, max_steps: Size) -> Playback {
+  proved require not toy.is_on
+
   claim identical(result.start, Model { toy, schedule })
   claim result.steps == 0 and result.max_steps == max_steps
 
@@ -49,6 +52,19 @@ pub fn Playback.section(self, steps: Size) -> Playback {
 // Why it has ended, if it has.
 pub fn Playback.ending(self) -> Ending? {
   claim if result == :dead { @toy.is_dead() }
+  claim if result == :asleep {
+    @toy.is_on
+      and @toy.sequencer.is_asleep
+      and not @toy.is_pressed()
+      and @schedule.pending().is_empty()
+  }
+
+  claim if result == :out_of_time { @steps == @max_steps }
+  claim if result is none { @steps < @max_steps }
+  claim (result is some(:dead | :asleep)) == @start.after(@steps).is_over()
+
+  // Only the time limit can cut a sound off.
+  claim if result is some(:dead | :asleep) { @toy.sound().is_blank() }
 
   is_still = @toy.motor.speed() == 0
   if is_still and @toy.is_dead() { return :dead }

@@ -70,6 +70,7 @@ pub fn Toy.step(edit self) {
   claim @voltage == (@supply.capacitor + stored_before - @supply.stored()) / @supply.microfarads
   claim @is_on == (@voltage >= if old @is_on { @thresholds.low } else { @thresholds.high })
   claim if (old self).is_dead() { @is_dead() }
+  claim if @is_on { not @is_pressed() }
 
   // Resting neither makes charge nor loses it, and running always costs some.
   claim @supply.stored() <= stored_before
@@ -126,6 +127,9 @@ pub spec fn Toy.stepped(self) -> Toy {
   opaque
 
   claim result.has_wiring_of(self) and result.supply.stored() <= @supply.stored()
+  claim result.is_on == (result.voltage >= if @is_on { @thresholds.low } else { @thresholds.high })
+  claim if @is_dead() { result.is_dead() }
+  claim if result.is_on { not result.is_pressed() }
 
   var next = self
   next.step()

@@ -44,3 +44,14 @@ proof fn skip_over(start: Model, first: Size, count: Int) {
     }
   }
 }
+
+proof fn pressing_switches_nothing(model: Model, step: Size) {
+  spec events = model.pressed(step).events
+
+  require every event in model.events { event.obeys(model.toy.thresholds) }
+  decreases model.schedule.backlog(step)
+
+  claim every event in events { event.obeys(model.toy.thresholds) }
+  claim starts_in(events) == starts_in(model.events)
+    and resets_in(events) == resets_in(model.events)
+}
