@@ -15,6 +15,16 @@ import ./toy { Toy }
 import ./tune { Tune }
 import ./units { Seconds, Thousandths, steps_in }
 
+// The ending and the account in the log are those of the toy that the options describe, which still
+// has the tune and the starting charge that it was made with.
+claim before report.EventLog.finish(_, steps, ending, supply) {
+  any Options.playback(_, _) returned made {
+    made.ends_with(steps, ending, supply)
+      and supply.initial == made.toy.supply.initial
+      and identical(made.start.after(steps).toy.rom, made.toy.rom)
+  }
+}
+
 // Plays a tune on a toy whose battery is dying, and prints a log of its resets.
 data Options {
   tune: cli.File,  // the tune program
@@ -49,6 +59,20 @@ type Percent = Thousandths where 0 <= it <= 100
 type Volts = Thousandths where 0.001 <= it <= 4.5
 
 fn Options.playback(self, take tune: Tune) -> Playback {
+  claim succeeds == @presses.all(press => tune.buttons.has(press.button))
+  claim if succeeds {
+    toy = result.toy
+    result.steps == 0
+      and identical(toy.rom.tune, tune)
+      and toy.rom.crossings == @crossings
+      and toy.thresholds.low == @reset_below.units * 1000
+      and toy.thresholds.high == @restart_at.units * 1000
+      and toy.supply.microfarads == @capacitor
+      // A thousandth of a percent of a microamp-hour is 36,000 picocoulombs.
+      and toy.supply.initial == @capacity.units * @charge.units * 36_000
+      and toy.supply.battery.charge() == toy.supply.initial
+  }
+
   condition = Condition {
     capacity: @capacity.units,
     fill: @charge.units * 10,
@@ -92,12 +116,16 @@ fn run(tune_file: Path, out: Path?, options: Options) {
 }
 
 fn print_log(playback: Playback) {
+  proved require playback.steps == 0
+
   var reporter = Reporter(playback)
   while not reporter.is_finished and reporter.has_reader() { reporter.run() }
 }
 
 // Prints the log and saves the sound, and returns how many steps the toy ran.
 fn record(playback: Playback, wav_file: Path) -> Int {
+  proved require playback.steps == 0
+
   if drafts.save(wav_file, file => recording.write(playback, file)) is some(steps) { return steps }
 
   var reporter = Reporter(playback)

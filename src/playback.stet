@@ -4,6 +4,7 @@ part model, proofs/playback
 import ./presses { Schedule }
 import ./sound { Sound }
 import ./supervisor { Thresholds }
+import ./supply { Supply }
 import ./toy { Toy }
 import ./units { Microvolts }
 
@@ -22,7 +23,8 @@ pub type Playback {
   pub readonly steps: Size = 0,
   pub readonly start: ProofOnly<Model>,
 }
-  claim @steps <= @max_steps and not @start.toy.is_on
+  claim @steps <= @max_steps
+  claim not @start.toy.is_on and @start.events.is_empty()
   // It's where single steps would have led, and hasn't played past its ending.
   claim identical(@toy, @start.after(@steps).toy)
   claim identical(@schedule, @start.after(@steps).schedule)
@@ -70,6 +72,21 @@ pub fn Playback.ending(self) -> Ending? {
   if is_still and @toy.is_dead() { return :dead }
   if is_still and @toy.sequencer.is_asleep and @schedule.is_empty() { return :asleep }
   if @steps >= @max_steps { :out_of_time } else { none }
+}
+
+// Whether playing it out takes this many steps, ends for this reason, and leaves this supply.
+pub spec fn Playback.ends_with(self, steps: Size, ending: Ending, supply: Supply) -> Bool {
+  end = @start.after(steps)
+  is_true = match ending {
+    :dead => end.is_over() and end.toy.is_dead()
+    :asleep => end.is_over() and end.toy.sequencer.is_asleep and end.schedule.pending().is_empty()
+    :out_of_time => not end.is_over() and steps == @max_steps
+  }
+
+  is_true
+    and steps <= @max_steps
+    and identical(supply, end.toy.supply)
+    and every step in 0..steps { not @start.after(step).is_over() }
 }
 
 // Plays up to this many steps, and returns their events. It's quicker than `listen`.

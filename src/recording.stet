@@ -30,6 +30,8 @@ const max_renderers = 3
 // leaves a copy of the playback at the start of each section. A renderer plays that section again,
 // which is quicker than fetching its sounds from another core's cache.
 pub fn write(playback: Playback, file: Draft, section_steps: Size = steps_per_section) -> Int {
+  proved require playback.steps == 0
+
   with Sections = Queue<Playback>.new(max_renderers),
       Unsynced = Queue<()>.new(1),
       Outcome = Results {} {
@@ -83,6 +85,8 @@ fn Results.steps(self) -> Int fails io.Error {
 }
 
 fn scout(playback: Playback, section_steps: Size) {
+  proved require playback.steps == 0
+
   var reporter = Reporter(playback)
   while not reporter.is_finished {
     section = reporter.playback.section(section_steps)

@@ -14,8 +14,18 @@ pub type Reporter {
   log: EventLog = EventLog {},
   pub readonly is_finished: Bool = false,
 }
+  // The log has been given every event, once and in order.
+  claim @log.events == @playback.events()
+  claim every method {
+    identical(@playback.start, old @playback.start)
+      and @playback.max_steps == old @playback.max_steps
+  }
 
-pub fn Reporter.new(take playback: Playback) -> Reporter { Reporter { playback } }
+pub fn Reporter.new(take playback: Playback) -> Reporter {
+  proved require playback.steps == 0
+
+  Reporter { playback }
+}
 
 pub fn Reporter.has_reader(self) -> Bool { not @log.is_closed }
 
@@ -23,25 +33,44 @@ pub fn Reporter.has_reader(self) -> Bool { not @log.is_closed }
 pub fn Reporter.run(edit self, steps: Size = 1 << 16) {
   require not @is_finished
 
-  edit log = @log
+  claim before EventLog.finish(log, length, ending, supply) {
+    (old @playback).ends_with(length, ending, supply)
+      and log.events == (old @playback).start.after(length).events
+  }
+
+  claim if succeeds and @is_finished { EventLog.finish returned _ }
+
   end = @playback.steps + steps
   while @playback.steps < end and @playback.ending() is none {
-    for event in @playback.watch(end - @playback.steps) { log.add(event) }
-    if log.text.size >= bytes_per_piece { log.print() }
+    @log.add_all(@playback.watch(end - @playback.steps))
+    if @log.text.size >= bytes_per_piece { @log.print() }
   }
 
   ending = @playback.ending() else return
-  begin_line(edit log.text, @playback.steps)
-  log.text.extend("end    {describe(ending)}, after {log.resets.with_noun("reset", "resets")}\n")
-  log.text.extend(account(@playback.toy.supply))
-  log.print()
+  @log.finish(@playback.steps, ending, @playback.toy.supply)
   @is_finished = true
 }
 
 // `text` has the lines that haven't been printed yet.
-type EventLog { text: List<u8> = [], resets: Int = 0, started_at: Int = 0, is_closed: Bool = false }
+type EventLog {
+  text: List<u8> = [],
+  resets: Int = 0,
+  started_at: Int = 0,
+  is_closed: Bool = false,
+  events: ProofOnly<List<Event>> = proof_only([]),
+}
+  claim @resets == playback.resets_in(@events)
+
+fn EventLog.add_all(edit self, events: [Event]) {
+  claim @events == old @events + events
+
+  for event in events { @add(event) }
+}
 
 fn EventLog.add(edit self, event: Event) {
+  claim @events == old @events + [event]
+
+  @events = proof_only(@events + [event])
   begin_line(edit @text, event.step)
   match event.kind {
     :start(voltage) => {
@@ -64,6 +93,13 @@ fn EventLog.add(edit self, event: Event) {
   }
 
   @text.push('\n')
+}
+
+fn EventLog.finish(edit self, steps: Size, ending: Ending, supply: Supply) {
+  begin_line(edit @text, steps)
+  @text.extend("end    {describe(ending)}, after {@resets.with_noun("reset", "resets")}\n")
+  @text.extend(account(supply))
+  @print()
 }
 
 // A reader who leaves early isn't a failure, since someone who pipes the log to `head` still wants
