@@ -35,6 +35,46 @@ pub fn Mixer.following(toy: Toy) -> Mixer {
   }
 }
 
+// Moves on past one step's sound, by the ticks that the toy's oscillator makes in it.
+pub spec fn Mixer.past(self, sound: Sound) -> Mixer {
+  ticks = (Int(sound.clock_phase) + Int(sound.rate) * samples_per_step) / clock.tick
+  Mixer {
+    tone_phase: @tone_phase +% u32(ticks * sound.pitch),
+    gain: sound.gain,
+    motor_angle: @motor_angle +% sound.motor_speed * samples_per_step,
+  }
+}
+
+pub spec fn Mixer.after(self, sounds: [Sound], count: Int) -> Mixer {
+  if 0 < count <= sounds.size { @after(sounds, count - 1).past(sounds[count - 1]) } else { self }
+}
+
+// The mixer counts the same ticks as the toy.
+pub proof fn keeps_up_with(toy: Toy) {
+  claim Mixer.following(toy).past(toy.next_sound()) == Mixer.following(toy.stepped())
+
+  unfold toy.next_sound()
+  unfold toy.stepped()
+  prove toy.stepped().sound().clock_phase == toy.oscillator.phase
+  prove toy.stepped().motor.angle == Mixer.following(toy).motor_angle
+}
+
+proof fn after_two_parts(mixer: Mixer, sounds: [Sound], first: Int, end: Int, count: Int) {
+  require 0 <= first, 0 <= count, first + count <= end <= sounds.size
+  decreases count
+
+  claim mixer.after(sounds, first).after(sounds[first..end], count)
+    == mixer.after(sounds, first + count)
+
+  if count > 0 { after_two_parts(mixer, sounds, first, end, count - 1) }
+}
+
+proof fn blanks_change_nothing(mixer: Mixer, sounds: [Sound], count: Int) {
+  require mixer.gain == 0, every sound in sounds { sound.is_blank() }
+
+  claim mixer.after(sounds, count) == mixer
+}
+
 // Some steps side by side. Each has its sound, and the mixer's state at its start.
 type Group {
   clock_phase: [u16; lanes] = [0; lanes],
@@ -48,15 +88,30 @@ type Group {
   motor_speed: [u32; lanes] = [0; lanes],
 }
 
+spec fn Group.has_lane(self, k: Int, mixer: Mixer, sound: Sound) -> Bool {
+  0 <= k < lanes
+    and (@clock_phase[k], @rate[k], @pitch[k]) == (sound.clock_phase, sound.rate, sound.pitch)
+    and (@voice[k], @end_gain[k], @motor_speed[k])
+      == (code(sound.voice), sound.gain, sound.motor_speed)
+    and (@tone_phase[k], @start_gain[k], @motor_angle[k])
+      == (mixer.tone_phase, mixer.gain, mixer.motor_angle)
+}
+
 // Writes the samples as a WAV file has them.
 pub fn Mixer.render(edit self, sounds: [Sound], edit bytes: [u8]) {
   require bytes.size == sounds.size * bytes_per_step
 
+  claim self == (old self).after(sounds, sounds.size)
+
   var group = Group {}, mix: Samples = [0; group_samples], spare: Samples = [0; group_samples]
   for first in 0..sounds.size by lanes {
+    invariant self == (old self).after(sounds, min(first, sounds.size))
+
     end = min(first + lanes, sounds.size)
+    proof after_two_parts(old self, sounds, first, end, end - first)
     edit out = bytes[first * bytes_per_step..end * bytes_per_step]
     if @gain == 0 and sounds[first..end].all(sound => sound.is_blank()) {
+      proof blanks_change_nothing(self, sounds[first..end], end - first)
       out.fill(0)
       continue
     }
@@ -80,7 +135,15 @@ simd fn Group.render(self, edit mix: Samples, edit spare: Samples, edit bytes: [
 inline fn Mixer.load(edit self, sounds: [Sound], edit group: Group) {
   require sounds.size <= lanes
 
+  claim self == (old self).after(sounds, sounds.size)
+  claim every k, sound in sounds { group.has_lane(k, (old self).after(sounds, k), sound) }
+
   for k, sound in sounds {
+    invariant self == (old self).after(sounds, k)
+    invariant every done in 0..k {
+      group.has_lane(done, (old self).after(sounds, done), sounds[done])
+    }
+
     group.clock_phase[k] = sound.clock_phase
     group.rate[k] = sound.rate
     group.voice[k] = code(sound.voice)

@@ -14,6 +14,13 @@ pub spec fn Model.after(self, steps: Size) -> Model {
   Model { ..before, toy, events: before.events + switches(before.toy.is_on, toy, steps - 1) }
 }
 
+// The sound of a step, counting from 0.
+pub spec fn Model.sound_of(self, step: Int) -> Sound {
+  opaque
+
+  @after(step.clamp(0, Size.largest())).pressed(step.clamp(0, Size.largest())).toy.next_sound()
+}
+
 // Makes each press that's due by this step.
 spec fn Model.pressed(self, step: Size) -> Model {
   decreases @schedule.backlog(step)

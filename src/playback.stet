@@ -100,6 +100,10 @@ pub fn Playback.watch(edit self, steps: Size) -> List<Event> {
 
 // Plays up to a step for each of the sounds, and returns how many it has set.
 pub fn Playback.listen(edit self, edit sounds: [Sound]) -> Size {
+  claim never panics
+  claim result <= sounds.size and @steps == old @steps + result
+  claim every at in 0..result { sounds[at] == @start.sound_of(old @steps + at) }
+
   first = @steps
   _ = @play(sounds.size, edit sounds)
   @steps - first
@@ -112,11 +116,13 @@ fn Playback.play(edit self, steps: Size, edit sounds: [Sound]) -> List<Event> {
   claim old @steps <= @steps <= old @steps + steps
   claim if steps > 0 and (old self).ending() is none { @steps > old @steps }
   claim @events() == (old self).events() + result
+  claim @has_recorded(sounds, old @steps)
 
   first = @steps
   end = min(first + steps, @max_steps)
   var events = List<Event>()
   while @steps < end and @ending() is none and events.size < events_per_batch {
+    invariant @has_recorded(sounds, first)
     invariant @events() == (old self).events() + events
     invariant first <= @steps <= end
       and (@steps > first or identical(self, old self) and events.is_empty())
@@ -136,6 +142,7 @@ inline fn Playback.advance(edit self, end: Size, edit sounds: [Sound], edit even
   claim @toy.supply.stored() <= (old @toy.supply).stored()
   claim never panics
   claim old @steps < @steps <= end
+  claim @has_recorded(sounds, old @steps)
   claim (old events).is_prefix_of(events)
     and @events() == (old self).events() + events[old events.size..]
 
@@ -164,6 +171,7 @@ inline fn Playback.advance(edit self, end: Size, edit sounds: [Sound], edit even
   prove count == 1 or not pressed.is_over()
   proof skip_to(@start, first, count)
   proof skip_over(@start, first, count)
+  proof skipped_sounds(@start, first, count)
   @steps += count
   if @toy.is_on != was_on {
     kind: EventKind = if @toy.is_on { :start(@toy.voltage) } else { :reset(@toy.voltage) }

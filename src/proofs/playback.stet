@@ -55,3 +55,22 @@ proof fn pressing_switches_nothing(model: Model, step: Size) {
   claim starts_in(events) == starts_in(model.events)
     and resets_in(events) == resets_in(model.events)
 }
+
+// Whether these begin with the sounds of its steps from `first` on, as far as there's room.
+spec fn Playback.has_recorded(self, sounds: [Sound], first: Int) -> Bool {
+  every at in 0..min(@steps - first, sounds.size) { sounds[at] == @start.sound_of(first + at) }
+}
+
+proof fn skipped_sounds(start: Model, first: Size, count: Int) {
+  spec toy = start.after(first).pressed(first).toy
+
+  require is_quiet(start, first, count)
+
+  claim every at in 0..count { start.sound_of(first + at) == toy.after(at).next_sound() } by {
+    unfold start.sound_of(first + at)
+    if at > 0 {
+      skip_to(start, first, at)
+      prove identical(start.after(first + at).pressed(first + at), start.after(first + at))
+    }
+  }
+}
