@@ -22,7 +22,7 @@ pub spec fn Model.sound_of(self, step: Int) -> Sound {
 }
 
 // Makes each press that's due by this step.
-spec fn Model.pressed(self, step: Size) -> Model {
+pub spec fn Model.pressed(self, step: Size) -> Model {
   decreases @schedule.backlog(step)
   claim result.toy.is_same_but_for_button(@toy)
   claim identical(result, self) or result.toy.is_pressed()

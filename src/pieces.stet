@@ -17,9 +17,9 @@ pub fn PieceWriter.new(offset: Size, room: Size) -> PieceWriter {
   PieceWriter { bytes: List.filled(piece_bytes + room, 0), offset }
 }
 
-// Adds this many bytes, all of which `fill` has to set.
-pub inline fn PieceWriter.add(edit self, file: Draft, count: Size, fill: fn(edit [u8])) {
-  fill(edit @bytes[@size..@size + count])
+// Adds the bytes that `fill` puts at the start of the room that it's given. It returns how many.
+pub inline fn PieceWriter.add(edit self, file: Draft, fill: fn(edit [u8]) -> Size) {
+  count = fill(edit @bytes[@size..])
   @size += count
 
   boundary = (@offset + @size).round_down(piece_bytes)

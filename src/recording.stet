@@ -5,7 +5,7 @@ import queue { Queue, Request, Response }
 import ./drafts { Draft }
 import ./mixer { Mixer, bytes_per_step }
 import ./pieces { PieceWriter }
-import ./playback { Playback }
+import ./playback { Model, Playback }
 import ./report { Reporter }
 import ./sound { Sound }
 import ./units { samples_per_step }
@@ -19,6 +19,7 @@ const steps_per_section = 1 << 18
 
 // A batch's sounds and samples fit in the fastest cache.
 const steps_per_batch = 256
+const bytes_per_batch = steps_per_batch * bytes_per_step
 
 // This many can keep up with the scout.
 const max_renderers = 3
@@ -53,12 +54,11 @@ pub fn write(playback: Playback, file: Draft, section_steps: Size = steps_per_se
 pub fn write_in_order<E>(playback: Playback, steps: Int, add: fn([u8]) fails E) {
   add(wav.header(steps * samples_per_step))
 
-  var mixer = Mixer.following(playback.toy), buffer = [u8(0); steps_per_batch * bytes_per_step]
-  each_batch(playback, sounds => {
-    edit bytes = buffer[..sounds.size * bytes_per_step]
-    mixer.render(sounds, edit bytes)
-    add(bytes)
-  })
+  var renderer = Renderer(playback), buffer = [u8(0); bytes_per_batch]
+  while not renderer.is_finished() {
+    size = renderer.render(edit buffer)
+    add(buffer[..size])
+  }
 }
 
 locked port Sections = Queue<Playback> { handle }
@@ -114,21 +114,50 @@ fn keep_syncing(file: Draft) {
 }
 
 fn write_section(take section: Playback, file: Draft) {
-  var mixer = Mixer.following(section.toy)
-  var writer = PieceWriter(offset_of(section.steps), room: steps_per_batch * bytes_per_step)
-  each_batch(section, sounds => {
-    writer.add(file, sounds.size * bytes_per_step, (edit bytes) => mixer.render(sounds, edit bytes))
-  })
-
+  var writer = PieceWriter(offset_of(section.steps), room: bytes_per_batch)
+  var renderer = Renderer(section)
+  while not renderer.is_finished() { writer.add(file, (edit room) => renderer.render(edit room)) }
   writer.finish(file)
 }
 
 fn offset_of(step: Size) -> Size { wav.header_bytes + step * bytes_per_step }
 
-inline fn each_batch<E>(take playback: Playback, hear: fn([Sound]) fails E) {
-  var sounds = [Sound {}; steps_per_batch]
-  while playback.ending() is none {
-    count = playback.listen(edit sounds)
-    hear(sounds[..count])
+// Turns a playback into samples. `sounds` is scratch space.
+type Renderer { playback: Playback, mixer: Mixer, sounds: [Sound; steps_per_batch] }
+  // The mixer has counted just the ticks that the toy has, wherever it began. So sections join up.
+  claim @mixer == Mixer.following(@playback.toy)
+
+fn Renderer.new(take playback: Playback) -> Renderer {
+  Renderer { mixer: Mixer.following(playback.toy), playback, sounds: [Sound {}; steps_per_batch] }
+}
+
+fn Renderer.is_finished(self) -> Bool { @playback.ending() is not none }
+
+// Puts the next batch's samples at the start of `room`, and returns their size in bytes.
+inline fn Renderer.render(edit self, edit room: [u8]) -> Size {
+  require room.size >= bytes_per_batch
+
+  claim result == (@playback.steps - old @playback.steps) * bytes_per_step
+
+  spec first = @playback.steps
+  count = @playback.listen(edit @sounds)
+  proof mixer_keeps_up(@playback.start, first, @sounds[..count], count)
+  @mixer.render(@sounds[..count], edit room[..count * bytes_per_step])
+  count * bytes_per_step
+}
+
+proof fn mixer_keeps_up(start: Model, first: Size, sounds: [Sound], count: Size) {
+  require count <= sounds.size, first + count <= Size.largest()
+  require every at, sound in sounds { sound == start.sound_of(first + at) }
+  decreases count
+
+  claim Mixer.following(start.after(first).toy).after(sounds, count)
+    == Mixer.following(start.after(first + count).toy)
+
+  if count > 0 {
+    last = first + count - 1
+    mixer_keeps_up(start, first, sounds, count - 1)
+    unfold start.sound_of(last)
+    mixer.keeps_up_with(start.after(last).pressed(last).toy)
   }
 }
