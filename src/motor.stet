@@ -45,6 +45,7 @@ pub inline fn Motor.run(edit self, voltage: Microvolts) -> Microamps {
   claim result == (old self).current_at(voltage)
   claim if voltage == 0 { result == 0 }
   claim if voltage == 0 and (old self).is_at_rest() { self == old self }
+  claim if voltage == 0 { @speed() <= max((old self).speed() - 1, 0) }
   claim if not (old self).is_about_to_stop() { (old self).speed() > 0 and @speed() > 0 }
 
   @angle +%= @speed() * samples_per_step

@@ -1,5 +1,5 @@
 // Runs a toy from the moment its battery goes in until there's nothing more to hear.
-part model, proofs/playback
+part model, proofs/decline, proofs/playback
 
 import ./presses { Schedule }
 import ./sound { Sound }

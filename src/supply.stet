@@ -86,6 +86,18 @@ pub proof fn stays_sure_to_reach(supply: Supply, voltage: Microvolts) {
   prove next.stored() == supply.stored() and next.microfarads == supply.microfarads
 }
 
+// Charge keeps seeping or flowing until the best voltage is reached.
+pub proof fn rest_never_stalls(supply: Supply) {
+  spec next = supply.recharged()
+  spec flow = supply.battery.charge() - next.battery.charge()
+  spec seep = next.battery.ready + flow - supply.battery.ready
+
+  claim flow >= 0 and seep >= 0
+  claim flow + seep > 0 or next.voltage() == supply.best_voltage()
+
+  unfold supply.recharged()
+}
+
 // Lets the battery recover, and fill the capacitor through its own resistance, for one step.
 pub inline fn Supply.recharge(edit self) {
   claim @stored() == (old self).stored()
