@@ -7,6 +7,8 @@
 //
 // Steps are rendered 32 at a time, one in each lane of a vector, and in 16 bits wherever that's
 // exact.
+part proofs/mixer
+
 import ./clock
 import ./sound { Gain, Sound, speed_per_gain }
 import ./toy { Toy }
@@ -51,28 +53,14 @@ pub spec fn Mixer.after(self, sounds: [Sound], count: Int) -> Mixer {
 
 // The mixer counts the same ticks as the toy.
 pub proof fn keeps_up_with(toy: Toy) {
+  claim toy.next_sound().clock_phase == toy.oscillator.phase
+    and toy.next_sound().rate == toy.stepped().rate
   claim Mixer.following(toy).past(toy.next_sound()) == Mixer.following(toy.stepped())
 
   unfold toy.next_sound()
   unfold toy.stepped()
   prove toy.stepped().sound().clock_phase == toy.oscillator.phase
   prove toy.stepped().motor.angle == Mixer.following(toy).motor_angle
-}
-
-proof fn after_two_parts(mixer: Mixer, sounds: [Sound], first: Int, end: Int, count: Int) {
-  require 0 <= first, 0 <= count, first + count <= end <= sounds.size
-  decreases count
-
-  claim mixer.after(sounds, first).after(sounds[first..end], count)
-    == mixer.after(sounds, first + count)
-
-  if count > 0 { after_two_parts(mixer, sounds, first, end, count - 1) }
-}
-
-proof fn blanks_change_nothing(mixer: Mixer, sounds: [Sound], count: Int) {
-  require mixer.gain == 0, every sound in sounds { sound.is_blank() }
-
-  claim mixer.after(sounds, count) == mixer
 }
 
 // Some steps side by side. Each has its sound, and the mixer's state at its start.
@@ -170,10 +158,13 @@ inline fn any_bits(bits_in: fn(Size) -> u32) -> Bool {
 
 // Fills `mix` with every step's first sample, then every step's second, and so on.
 inline fn Group.play_speaker(self, edit mix: Samples) {
-  if any_bits(k => @voice[k] ^ @voice[0]) { return @play(edit mix, k => @voice[k]) }
+  if any_bits(k => @voice[k] ^ @voice[0]) {
+    _ = @play(edit mix, k => @voice[k])
+    return
+  }
 
   // A constant leaves the other voices' code out of the loop.
-  match Voice.all[@voice[0]] {
+  _ = match Voice.all[@voice[0]] {
     :square => @play(edit mix, _ => code(:square))
     :pulse => @play(edit mix, _ => code(:pulse))
     :triangle => @play(edit mix, _ => code(:triangle))
@@ -182,7 +173,15 @@ inline fn Group.play_speaker(self, edit mix: Samples) {
   }
 }
 
-inline fn Group.play(self, edit mix: Samples, voice_in: fn(Size) -> u16) {
+// For its claim, this returns each lane's final tone phase.
+inline fn Group.play(self, edit mix: Samples, voice_in: fn(Size) -> u16) -> ProofOnly<Halves> {
+  // The carries come to the ticks that `Mixer.load` counted, so the tone doesn't jump between
+  // steps.
+  claim every k in 0..lanes {
+    ticks = (Int(@clock_phase[k]) + Int(@rate[k]) * samples_per_step) / clock.tick
+    result.whole(k) == (@tone_phase[k] + ticks * @pitch[k]) % (1 << 32)
+  }
+
   var since_tick = @clock_phase, tone = Halves(k => @tone_phase[k])
   pitch = Halves(k => @pitch[k])
   reciprocal = Halves(k => reciprocal_of(@rate[k]))
@@ -196,14 +195,23 @@ inline fn Group.play(self, edit mix: Samples, voice_in: fn(Size) -> u16) {
   }
 
   for sample in 0..samples_per_step {
+    invariant every k in 0..lanes { @is_at(k, sample, since_tick[k], tone.whole(k)) }
+
     var row = [i16(0); lanes]
     for k in 0..lanes {
+      invariant every lane in 0..lanes {
+        @is_at(lane, if lane < k { sample + 1 } else { sample }, since_tick[lane], tone.whole(lane))
+      }
+
+      spec (was_since, was_tone) = (since_tick[k], tone.whole(k))
       since_tick[k] +%= @rate[k]
       has_ticked = since_tick[k] < @rate[k]
       low = if has_ticked { tone.low[k] +% pitch.low[k] } else { tone.low[k] }
       high = if has_ticked { tone.high[k] +% pitch.high[k] } else { tone.high[k] }
       tone.high[k] = if low < tone.low[k] { high +% 1 } else { high }
       tone.low[k] = low
+      prove tone.whole(k) == (was_tone + if has_ticked { pitch.whole(k) } else { 0 }) % (1 << 32)
+      proof carry_is_a_tick(self, k, sample, was_since, was_tone)
 
       // How many 256ths of this sample came after its tick. With no tick it's nonsense, but then
       // the level hasn't changed.
@@ -218,6 +226,8 @@ inline fn Group.play(self, edit mix: Samples, voice_in: fn(Size) -> u16) {
 
     for k in 0..lanes { mix[sample * lanes + k] = row[k] }
   }
+
+  proof_only(tone)
 }
 
 // The whine of the gears, the buzz of the brushes, and some grit.
@@ -279,6 +289,8 @@ inline fn evens_then_odds(from: Samples, edit to: Samples) {
 type Halves { high: [u16; lanes], low: [u16; lanes] }
 
 inline fn Halves.new(number: fn(Size) -> u32) -> Halves {
+  claim every k in 0..lanes { result.whole(k) == number(k) }
+
   var high = [u16(0); lanes], low = [u16(0); lanes]
   for k in 0..lanes {
     whole = number(k)
@@ -286,6 +298,12 @@ inline fn Halves.new(number: fn(Size) -> u32) -> Halves {
   }
 
   Halves { high, low }
+}
+
+spec fn Halves.whole(self, k: Int) -> Int {
+  require 0 <= k < lanes
+
+  Int(@high[k]) * (1 << 16) + @low[k]
 }
 
 inline fn high_half(number: u32) -> u16 { u16(number >> 16) }
