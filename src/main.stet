@@ -25,6 +25,13 @@ claim before report.EventLog.finish(_, steps, ending, supply) {
   }
 }
 
+// The sound is never saved over the tune.
+claim before record(_, wav_file) {
+  any io.read_text(tune_file, _) returned _ { io.is_same_file(tune_file, wav_file) returned false }
+}
+
+claim never uses files except [files.read, record]
+
 // Plays a tune on a toy whose battery is dying, and prints a log of its resets.
 data Options {
   tune: cli.File,  // the tune program
@@ -125,6 +132,10 @@ fn print_log(playback: Playback) {
 // Prints the log and saves the sound, and returns how many steps the toy ran.
 fn record(playback: Playback, wav_file: Path) -> Int {
   proved require playback.steps == 0
+
+  claim never uses files except [drafts.save, recording.write, io.save_with]
+  claim before drafts.save(path, _) { identical(path, wav_file) }
+  claim before io.save_with(path) { identical(path, wav_file) }
 
   if drafts.save(wav_file, file => recording.write(playback, file)) is some(steps) { return steps }
 

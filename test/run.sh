@@ -39,6 +39,16 @@ ls -l again.wav | grep -q '^-rw-r-----'
 test -L link.wav
 cmp carousel.wav linked.wav
 
+# The sound isn't saved over the tune by way of either kind of link.
+cp "$tunes/carousel.tune" mine.tune
+ln mine.tune hard.wav
+ln -s mine.tune soft.wav
+for link in hard.wav soft.wav; do
+  expect_exit 2 "$PROGRAM" mine.tune -o $link
+  expect_text err 'would overwrite the tune'
+done
+cmp "$tunes/carousel.tune" mine.tune
+
 expect_exit 3 "$PROGRAM" "$tunes/carousel.tune" -o folder/
 test ! -e folder
 
