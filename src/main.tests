@@ -1,5 +1,7 @@
 // These tests run the real main on a simulated machine.
+import sim
 import server/scenarios { CommandResult, read_file, read_file_bytes, run_command }
+import ./plain { PlainToy }
 import ./samples { greedy_tune }
 
 fn with_tool(scene: fn()) {
@@ -211,3 +213,61 @@ test "the sound is saved whole or not at all, whatever fails" with scenarios {
     scenarios.check_all_or_nothing("beep -o out.wav")
   })
 }
+
+// This follows each option to the toy, and each of the toy's numbers to its line of the log.
+test "the log for any options has the plain model's events, end and account" (cross: Bool)
+    with scenarios {
+  (capacity, percent, ohms) = (1 + Sim.below(20), 100 - Sim.below(90), 1 + Sim.below(60))
+  (microfarads, low) = (47 + Sim.below(1000), 1600 - Sim.below(1600))
+  (high, press_ms, length_ms) = (low + 1 + Sim.below(2000), Sim.below(300), 600 - Sim.below(600))
+  source = "{greedy_tune}\nbutton b\nlamps 1\nplay C5:0.1"
+
+  tune = assembler.assemble(source)
+  var plain = PlainToy(
+    Rom(tune, if cross { [Crossing { first: 0, second: 1 }] } else { [] }),
+    Thresholds { low: low * 1000, high: high * 1000 },
+    Condition { capacity, fill: percent * 10_000, fresh_resistance: ohms },
+    microfarads,
+  )
+  var switches = List<(Int, Bool, Int)>(), step = 0, ending = "time is up"
+  loop {
+    if plain.motor_speed() == 0 and plain.is_dead() { ending = "the battery is dead" }
+    if plain.motor_speed() == 0 and plain.chip.is_asleep and step > 2 * press_ms {
+      ending = "the toy is asleep"
+    }
+
+    if ending != "time is up" or step == 2 * length_ms { break }
+
+    was_on = plain.is_on
+    if step == 2 * press_ms { plain.press(tune.buttons["b"]) }
+    plain.step()
+    if plain.is_on != was_on { switches.push((5 * step, plain.is_on, plain.voltage / 1000)) }
+    step += 1
+  }
+
+  with_tool(() => {
+    scenarios.write_file("tune", source)
+    log = run_command(
+      [
+        "tune --capacity {thousandths(capacity)} --charge {percent} --resistance {ohms}",
+        "--capacitor {microfarads} --reset-below {thousandths(low)} --restart-at {thousandths(high)}",
+        "--press b@{thousandths(press_ms)} --length {thousandths(length_ms)}",
+        if cross { "--cross 0:1" } else { "" },
+      ].join(" ")
+    ).stdout
+
+    expect lines_with(log, " V")
+        .map(words => (number(words[0]), words[2] == "start", number(words[3])))
+      == switches
+    expect lines_with(log, "{ending}, after {switches.size / 2} reset")
+        .map(words => number(words[0]))
+      == [5 * step]
+
+    labels = ["by chip", "by speaker", "by lamps", "by motor", "in capacitor", "in battery"]
+    amounts = labels.map(label => number(lines_with(log, label)[0][3]))
+    expect amounts[..4] == plain.bills
+      and amounts[4..] == [plain.capacitor, plain.ready + plain.reserve]
+  })
+}
+
+fn thousandths(count: Int) -> Text { "{count / 1000}.{(count % 1000).zero_pad(3)}" }
