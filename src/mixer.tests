@@ -139,3 +139,18 @@ test "a rest is silent, and a motor isn't" {
   expect listen("lamps 3\nplay A4:0.1 -:9", strong).all(sample => sample == 0)
   expect listen("motor on\nplay -:9", strong).any(sample => sample > 1000)
 }
+
+test "the loudest speaker and the fastest motor together don't clip" {
+  loudest = Sound {
+    rate: 49_152,
+    gain: 24_000,
+    voice: each(Voice.all),
+    pitch: 12_816,
+    motor_speed: 409_600,
+  }
+
+  var mixer = Mixer {}, plain = PlainMixer {}
+  audio = mixer.samples(List.filled(500, loudest))
+  expect audio == plain.samples(List.filled(500, loudest))
+  expect audio.any(sample => sample > 20_000)
+}

@@ -12,3 +12,13 @@ test "zeros are left out if there are many, or they're at an end" {
   expect written_blocks(".xx.") == [(1, 3)]
   expect written_blocks(each("", "..")).is_empty()
 }
+
+test "only zeros are left out, whatever the size" (blocks: u8, spare: u16, marks: List<u32>) {
+  var bytes = List.filled(Int(blocks % 24) * block_bytes + spare % block_bytes + 1, u8(0))
+  for mark in marks { bytes[Int(mark) * 4099 % bytes.size] = 1 }
+  bytes[bytes.size - 1] = blocks / 128
+
+  var file = List.filled(bytes.size, u8(0))
+  between_holes(bytes, (start, end) => for at in start..end { file[at] = bytes[at] })
+  expect file == bytes
+}

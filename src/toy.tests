@@ -146,3 +146,22 @@ fn outlook(toy: Toy) -> [Bool; 4] {
   is_idle = toy.sequencer.is_asleep or not toy.is_on
   [toy.is_on, toy.sequencer.is_asleep, toy.is_dead(), is_idle and toy.motor.speed() == 0]
 }
+
+// A stretch that gave up at once would keep all of its claims, and only be slow.
+test "each kind of stretch takes many steps at a time" {
+  (source, ohms, is_on, is_asleep) = each(
+    ("play -:0.1\nlamps 3\nmotor on\nplay A4:9", 100, false, false),
+    ("play -:0.1\nmotor on\nplay -", 1, true, true),
+    ("play A4\nmotor on\nplay A4", 1, true, false),
+  )
+  is_turning = each(false, true)
+  var toy = toy_with(source, Condition { ..strong, fresh_resistance: ohms })
+  var no_sounds = List<Sound>(), longest = 0
+  for _ in 0..1000 {
+    kind = (toy.is_on, toy.sequencer.is_asleep, not toy.motor.is_at_rest())
+    steps = toy.run(20, edit no_sounds)
+    if kind == (is_on, is_asleep, is_turning) { longest = max(longest, steps) }
+  }
+
+  expect longest == 20
+}
