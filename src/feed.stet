@@ -66,7 +66,6 @@ pub inline fn Feed.offer(edit self) -> Offer? {
   }
 
   prove @start.inflow.level <= full_voltage * @start.microfarads
-  prove @start.inflow.fraction.numerator == step_micros
   flow = @start.inflow.fraction.share_of(@start.inflow.level - @capacitor)
   if flow > seeped { return none }
 

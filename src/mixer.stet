@@ -57,9 +57,7 @@ pub proof fn keeps_up_with(toy: Toy) {
     and toy.next_sound().rate == toy.stepped().rate
   claim Mixer.following(toy).past(toy.next_sound()) == Mixer.following(toy.stepped())
 
-  unfold toy.next_sound()
   unfold toy.stepped()
-  prove toy.stepped().sound().clock_phase == toy.oscillator.phase
   prove toy.stepped().motor.angle == Mixer.following(toy).motor_angle
 }
 
@@ -128,9 +126,6 @@ inline fn Mixer.load(edit self, sounds: [Sound], edit group: Group) {
 
   for k, sound in sounds {
     invariant self == (old self).after(sounds, k)
-    invariant every done in 0..k {
-      group.has_lane(done, (old self).after(sounds, done), sounds[done])
-    }
 
     group.clock_phase[k] = sound.clock_phase
     group.rate[k] = sound.rate
@@ -210,7 +205,6 @@ inline fn Group.play(self, edit mix: Samples, voice_in: fn(Size) -> u16) -> Proo
       high = if has_ticked { tone.high[k] +% pitch.high[k] } else { tone.high[k] }
       tone.high[k] = if low < tone.low[k] { high +% 1 } else { high }
       tone.low[k] = low
-      prove tone.whole(k) == (was_tone + if has_ticked { pitch.whole(k) } else { 0 }) % (1 << 32)
       proof carry_is_a_tick(self, k, sample, was_since, was_tone)
 
       // How many 256ths of this sample came after its tick. With no tick it's nonsense, but then

@@ -66,8 +66,6 @@ pub proof fn only_running_costs_charge(start: Model, steps: Size) {
   spec before = start.after(steps - 1).toy.supply.stored()
   spec toy = start.after(steps).toy
   claim if toy.is_on { toy.supply.stored() < before } else { toy.supply.stored() == before }
-
-  unfold start.after(steps - 1).pressed(steps - 1).toy.stepped()
 }
 
 // The events never show a start below the higher threshold or a reset at or above the lower one. At

@@ -122,10 +122,8 @@ fn Playback.play(edit self, steps: Size, edit sounds: [Sound]) -> List<Event> {
   end = min(first + steps, @max_steps)
   var events = List<Event>()
   while @steps < end and @ending() is none and events.size < events_per_batch {
-    invariant @has_recorded(sounds, first)
-    invariant @events() == (old self).events() + events
-    invariant first <= @steps <= end
-      and (@steps > first or identical(self, old self) and events.is_empty())
+    // So far, it has the model's sounds and events.
+    invariant @has_recorded(sounds, first) and @events() == (old self).events() + events
 
     heard = min(@steps - first, sounds.size)
     @advance(end, edit sounds[heard..], edit events)

@@ -48,14 +48,7 @@ pub fn Rom.received(self, address: u16) -> u16 {
   claim if @crossings.is_empty() { result == address }
 
   var received = address
-  for at, crossing in @crossings {
-    invariant every wire: Wire {
-      bit(received, far_end(wire, @crossings[..at])) == bit(address, wire)
-    }
-
-    received = crossing.apply(received)
-  }
-
+  for crossing in @crossings { received = crossing.apply(received) }
   received
 }
 

@@ -21,7 +21,7 @@ pub inline fn Toy.run(edit self, max_steps: Size, edit sounds: [Sound]) -> Size 
   spec before = self
   proof stand_in_steps_alike(self, (old self).after(steps))
   @step()
-  prove identical(self, before.stepped()) by { unfold before.stepped() }
+  prove identical(self, before.stepped())
   record(edit sounds, steps, @sound())
   steps + 1
 }
@@ -199,7 +199,6 @@ inline fn Toy.keep_playing(
     invariant is_turning or motor.is_at_rest()
     invariant toy.oscillator == oscillator and toy.tone_phase == tone_phase
     invariant toy.is_on and toy.held_button is none and toy.sequencer == sequencer
-    invariant not sequencer.is_asleep and sequencer.is_motor_on == @sequencer.is_motor_on
 
     offer = feed.offer() else break
     voltage = offer.voltage
@@ -210,7 +209,6 @@ inline fn Toy.keep_playing(
     ticks = corrected(likely_ticks, oscillator.ticks_at(rate))
     if not sequencer.hold(ticks) { break }
 
-    prove sequencer == toy.sequencer.after(ticks, toy.rom)
     proof step_while_on(toy)
     prove toy.stepped().sequencer == sequencer
     clock_phase = oscillator.phase

@@ -29,8 +29,5 @@ proof fn step_shortens_life(toy: Toy) {
   claim 0 <= life_in(toy.stepped()) < life_in(toy)
 
   unfold toy.stepped()
-  unfold toy.supply.recharged()
   supply.rest_never_stalls(toy.supply)
-  prove toy.stepped().supply.battery == toy.supply.recharged().battery
-  prove toy.stepped().voltage == toy.supply.recharged().voltage()
 }

@@ -38,9 +38,4 @@ proof fn carry_is_a_tick(group: Group, k: Int, samples: Int, since_tick: Int, to
     sum % clock.tick,
     (tone + if sum >= clock.tick { Int(group.pitch[k]) } else { 0 }) % (1 << 32),
   )
-
-  unfold group.is_at(k, samples, since_tick, tone)
-  elapsed = group.clock_phase[k] + samples * group.rate[k]
-  prove (elapsed + group.rate[k]) / clock.tick == elapsed / clock.tick + Int(sum >= clock.tick)
-  cases sum >= clock.tick
 }

@@ -24,7 +24,6 @@ proof fn skip_to(start: Model, first: Size, count: Int) {
     skip_to(start, first, count - 1)
     before = start.after(first + count - 1)
     prove identical(before.pressed(first + count - 1), before)
-    prove before.toy.is_on == pressed.toy.is_on
   }
 }
 

@@ -72,9 +72,6 @@ proof fn step_while_on(toy: Toy) {
     pitch: u32(next.sequencer.pitch),
     motor_speed: next.motor.speed(),
   }
-
-  unfold toy.stepped()
-  unfold toy.next_sound()
 }
 
 proof fn step_while_asleep(toy: Toy) {
@@ -96,6 +93,5 @@ proof fn step_while_asleep(toy: Toy) {
   }
 
   step_while_on(toy)
-  unfold toy.sequencer.after(toy.oscillator.ticks_at(rate), toy.rom)
   prove next.sequencer == toy.sequencer and next.sequencer.loudness() == 0
 }
