@@ -4,6 +4,8 @@
 - The spec doesn't say how large "a whole battery" is. The default is tiny, so that its decline is
   short enough to listen to, and the speed target is taken to be a real 150 mAh button cell.
 - "Crossed" wires are taken to be swapped, and not shorted together.
+- A sleeping toy still drains its battery, so left alone it would reset in the end, and might play
+  again. The recording doesn't wait for that, and ends once it's asleep with no press to come.
 
 ## Rules that must always hold
 1. Every unit of charge that the battery began with is in the battery, in the capacitor or on the
@@ -16,6 +18,7 @@
    audio, so pitch and tempo droop together.
 6. The recording doesn't call the battery dead while the toy could still restart.
 7. A whole battery's decline renders in seconds.
+8. The log has each start and reset once, at the time that it happened.
 
 ## Other rules
 - The sound begins as the battery goes in, with the capacitor empty, so the first note swoops up.

@@ -94,42 +94,69 @@ Long silences are left as holes in the file, which read as zeros and take no roo
 `-o` names a symbolic link, the file is written in full by one core, which is a few times slower.
 
 ## What's proved
-These hold for every tune, wiring and battery.
-- The charge in the battery, in the capacitor and on the four bills always adds up to what the
-  battery began with, to the picocoulomb. Playing never leaves more stored than there was.
-- While the toy is off, its clock is stopped and its sequencer is back at the top.
-- Playing never changes the stored tune. A crossing swaps just its two bits of an address, every
-  read gives one of the tune's instructions, and with no crossings it's the one at that address.
-- Less voltage never gives a faster clock, and the accumulator carries every fraction of a tick from
-  one step to the next.
-- When the run ends with a dead battery, no further rest would have started the toy.
+These hold for every tune, wiring, battery and set of presses. They cover every step of a run, since
+the faster loops are proved to give exactly the toy, the sounds and the events that full steps would.
 
-These are proved of the circuit's full step, which makes every start and reset. Most other steps are
-taken by faster loops, and it's only tested that those do the same.
+**Charge**
+- The charge in the battery, in the capacitor and on the four bills always adds up to what the
+  battery began with, to the picocoulomb.
+- The stored charge stays the same while the toy is off, and falls while it's on.
+- Each part is billed for its own current, and for less only if the capacitor runs out. How much
+  current each asks for is only tested.
+
+**Resets**
 - The toy goes off when the capacitor is below the lower threshold, and comes on exactly when it
-  reaches the higher one.
-- The stored charge stays the same while the toy is off, and falls while it's on. A draw goes on the
-  bill of the part that it names.
-- The step can't panic.
+  reaches the higher one. While it's off, its clock is stopped and its sequencer is back at the top.
+- Every start, reset and press reaches the log once, in order, with its own time. The count of
+  resets is right. Turning those into text is only tested.
+
+**Crossed wires**
+- Playing never changes the stored tune.
+- A read gives the instruction at the address that's left once each crossing, in order, has swapped
+  its two wires.
+
+**The clock**
+- Less voltage never gives a faster clock.
+- No tick is lost or invented. The accumulator carries every fraction from one step to the next, and
+  the sequencer, the tone and the mixer all count the same whole ticks, wherever a core begins its
+  section. The samples that the mixer makes from them are only tested.
+
+**The ending**
+- "The battery is dead" means that no rest or press would have started the toy again. "The toy is
+  asleep" means that it has power, is asleep, and has no press held or to come. Either way it's
+  silent and its motor has stopped. A run stops at the first step where one is true, or time is up.
+- Every decline comes to such an end. How soon is only tested.
+- The ending and the account that are given to the log are those of the toy that was made from the
+  options. That has the assembled tune, and the crossings, thresholds, capacitor and charge that you
+  asked for. That it gets your resistance, presses and length is only tested.
+
+**Safety**
+- Playing the toy can't panic. That doesn't cover reading the tune, mixing, the log or the file.
+- The sound is saved only after the system has said that the output isn't the tune's file.
 
 ## What's only tested
-- That the faster loops take the same steps as the full one, and as a plain model of the whole toy,
-  and miss no start, reset or ending.
+- That the full step behaves as a separate, plain model of the toy does, and that the printed log
+  has that model's numbers.
 - The sound: tuning, tempo, and that pitch follows the voltage. The vectorized mixer is compared,
   sample for sample, with a plain one. That the speaker and the motor together never clip is checked
   at run time.
-- How much current each part asks for, and the battery's, capacitor's and motor's curves. Those were
-  chosen for their sound, and weren't measured from a real toy.
-- Reading tunes and options, presses, the order of several crossings, the log's text and the WAV file.
-- That several cores write the same file as one does, and that it's saved whole or not at all.
-- That a decline comes to an end, and that a button cell's renders in seconds.
+- The chip's, battery's, capacitor's and motor's curves. Those were chosen for their sound, and
+  weren't measured from a real toy.
+- Reading tunes and options, how long a press is held, and the WAV file's format.
+- That several cores write the same file as one does, that its holes stand only for silence, and
+  that it's saved whole or not at all.
+- That the faster loops are really used, and that a button cell's decline renders in seconds.
 
 ## The code
 src/toy.stet steps the circuit every half millisecond, and is the place to start reading.
-src/stretches.stet has the faster loops, and src/playback.stet runs the toy to the end. In
-src/recording.stet, one core plays ahead for the log (src/report.stet), while others play its
-sections again, mix them (src/mixer.stet) and write them (src/pieces.stet and src/drafts.stet).
+src/stretches.stet and src/feed.stet have the faster loops, and src/playback.stet runs the toy to
+the end. In src/recording.stet, one core plays ahead for the log (src/report.stet), while others
+play its sections again, mix them (src/mixer.stet) and write them (src/pieces.stet and
+src/drafts.stet).
+
+src/model.stet says what a whole run means, for the claims, and src/proofs/ has their lemmas.
 
 All of the arithmetic is exact, so the same arguments always give the same file, on any number of
 cores. A change to how the toy behaves has to be made in the step, the faster loops and the plain
-model (src/plain.tests), and changes the checksums in test/same_output.sh.
+model (src/plain.tests), and changes the checksums in test/same_output.sh. `stet prove` fails until
+the step and the loops agree.
