@@ -163,6 +163,13 @@ test "crossed wires play the notes in another order, and leave the tune alone" w
   })
 }
 
+test "notes hidden after a loop don't put a toy with crossed wires to sleep" with scenarios {
+  with_tool(() => {
+    scenarios.write_file("hidden", "tempo 1000\nlabel top\nplay C4 D4\njump top\nplay G4")
+    expect run_command("hidden --cross 0:2 --length 1").stdout.contains("time is up")
+  })
+}
+
 test "presses are logged, and the toy sleeps until the last of them" with scenarios {
   with_tool(() => {
     log = run_command("doorbell --press ring@1 --press ring@0 -o out.wav").stdout
