@@ -1,3 +1,7 @@
+import sim
+import ./rom { Rom }
+import ./sequencer { Sequencer }
+
 const every_command = """
   ; A comment.
   voice saw
@@ -75,6 +79,34 @@ test "a tune that can't run off its end gets no extra sleep" {
   expect assemble("label top\njump top").instructions == [:jump(0)]
   expect assemble("sleep").instructions == [:sleep]
   expect assemble("sleep\nlabel end").instructions == [:sleep, :sleep]
+}
+
+test "any tune gets a final sleep just if a chip can play past its last line" (size: u8) {
+  written = Int(size % 6)
+  var lines: List<Text> = List.filled_by(written, _ => sim.one_of([
+    "play -:0.01", "motor on", "sleep", "jump a", "jump b",
+  ]))
+  for name in ["a", "b"] {
+    lines.insert(Sim.below(lines.size + 1), "{sim.one_of(["label", "button"])} {name}")
+  }
+
+  source = lines.join("\n")
+  added: List<Instruction> = if ever_lights_a_lamp("{source}\nlamps 1") { [:sleep] } else { [] }
+  expect assemble(source).instructions[written..] == added
+}
+
+// Plays a short tune from the top, and from each of its buttons.
+fn ever_lights_a_lamp(source: Str) -> Bool {
+  rom = Rom(assemble(source), [])
+  for address in rom.tune.buttons.values() + [0] {
+    var chip = Sequencer.starting_at(address)
+    for _ in 0..100 {
+      chip.run(18, rom)
+      if chip.lamps > 0 { return true }
+    }
+  }
+
+  false
 }
 
 test "a button is a label that can also be pressed" {
