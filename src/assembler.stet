@@ -101,10 +101,26 @@ fn Assembler.finish(take self) -> Tune {
   }
 
   // A tune that loops gets no `sleep`, which crossed wires would sooner or later stumble on.
-  can_reach_end = @instructions.last() is not some(:jump(_) | :sleep)
-    or @labels.any((_, address) => address == @here())
-  if can_reach_end { @instructions.push(:sleep) }
+  if @can_reach_end() { @instructions.push(:sleep) }
   Tune { instructions: @instructions, buttons: @buttons }
+}
+
+// Whether playing from the top, or from any button, leads past the last instruction.
+fn Assembler.can_reach_end(self) -> Bool {
+  var pending = @buttons.values() + [0], seen = Set<u16>()
+  while pending.pop() is some(address) {
+    if address == @here() { return true }
+    if seen.has(address) { continue }
+
+    seen.add(address)
+    match @instructions[address] {
+      :sleep => {}
+      :jump(target) => pending.push(target)
+      else => pending.push(address + 1)
+    }
+  }
+
+  false
 }
 
 fn Assembler.here(self) -> u16 { u16(@instructions.size) }

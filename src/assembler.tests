@@ -78,7 +78,8 @@ test "a damaged tune is assembled or refused, and never panics" (position: u16, 
 test "a tune that can't run off its end gets no extra sleep" {
   expect assemble("label top\njump top").instructions == [:jump(0)]
   expect assemble("sleep").instructions == [:sleep]
-  expect assemble("sleep\nlabel end").instructions == [:sleep, :sleep]
+  expect assemble("sleep\nlabel end").instructions == [:sleep]
+  expect assemble("sleep\nbutton end").instructions == [:sleep, :sleep]
 }
 
 test "any tune gets a final sleep just if a chip can play past its last line" (size: u8) {
