@@ -52,6 +52,10 @@ cmp "$tunes/carousel.tune" mine.tune
 expect_exit 3 "$PROGRAM" "$tunes/carousel.tune" -o folder/
 test ! -e folder
 
+ln -s circle.wav circle.wav
+expect_exit 3 "$PROGRAM" "$tunes/carousel.tune" -o circle.wav
+expect_text out 'the battery is dead'
+
 # A write that fails partway leaves the old file and no draft, and the log is still whole.
 expect_exit 3 sh -c 'trap "" XFSZ; ulimit -f 1000; "$@"' sh \
   "$PROGRAM" "$tunes/carousel.tune" --capacity 10 -o again.wav
