@@ -1,4 +1,5 @@
 // These tests run the real main on a simulated machine.
+import file_details
 import sim
 import server/scenarios { CommandResult, read_file, read_file_bytes, run_command }
 import ./plain { PlainToy }
@@ -211,6 +212,18 @@ test "the log is whole even if the sound can't be saved" with scenarios {
       result = run_command("greedy --capacity 0.03 -o {out}")
       expect result.exit_code == 3 and result.stdout == log
     }
+  })
+}
+
+test "any unusable output exits with 3, and gives the whole log" with scenarios {
+  obstacle = each("missing/folder", "beep/folder", "locked", "circle", "a".repeat(300))
+  out = obstacle + each("", "/", "/out.wav")
+  with_tool(() => {
+    scenarios.main_host().edit_disk(disk => disk.denied = ["locked", "locked/out.wav"])
+    file_details.make_symlink("circle", "circle")
+    result = run_command("beep -o {out}")
+    expect result.exit_code == 3 and result.stderr.starts_with("droop: the sound wasn't saved")
+    expect result.stdout == run_command("beep").stdout
   })
 }
 
