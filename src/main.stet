@@ -115,9 +115,16 @@ fn main() -> u8 {
 type Failure = bad_input(Text) | lost_sound(io.Error)
 
 fn run(tune_file: Path, out: Path?, options: Options) {
-  source = read_tune(tune_file, out) catch io.Error(e) { fail Failure.bad_input("{e}") }
+  source = io.read_text(tune_file) catch e { fail Failure.bad_input("{e}") }
   playback = options.playback(assembler.assemble(source))
   wav_file = out else return print_log(playback)
+  is_the_tune = io.is_same_file(tune_file, wav_file) catch e {
+    print_log(playback)
+    fail Failure.lost_sound(e)
+  }
+
+  if is_the_tune { fail Failure.bad_input("--out would overwrite the tune") }
+
   steps = record(playback, wav_file) catch io.Error(e) { fail Failure.lost_sound(e) }
   if steps == recording.max_steps { Log.line("droop: the sound stops where a WAV file is full") }
 }
@@ -143,14 +150,6 @@ fn record(playback: Playback, wav_file: Path) -> Int {
   while not reporter.is_finished { reporter.run() }
   io.save_with(wav_file, add => recording.write_in_order(playback, reporter.playback.steps, add))
   reporter.playback.steps
-}
-
-fn read_tune(tune_file: Path, out: Path?) -> Text {
-  if out is some(wav_file) and io.is_same_file(tune_file, wav_file) {
-    fail Failure.bad_input("--out would overwrite the tune")
-  }
-
-  io.read_text(tune_file)
 }
 
 fn complain(exit_code: u8, message: Str) -> u8 {
