@@ -1,6 +1,8 @@
 // These tests run the real main on a simulated machine.
 import file_details
 import sim
+import tasks
+import unix
 import server/scenarios { CommandResult, read_file, read_file_bytes, run_command }
 import ./plain { PlainToy }
 import ./samples { greedy_tune }
@@ -231,6 +233,27 @@ test "the sound is saved whole or not at all, whatever fails" with scenarios {
   with_tool(() => {
     scenarios.write_file("out.wav", "old")
     scenarios.check_all_or_nothing("beep -o out.wav")
+  })
+}
+
+test "a signal at any moment leaves the old sound or the whole new one, and nothing else"
+    with scenarios {
+  signal: unix.SignalKind = each(:int, :term, :hup)
+  (out, delay) = (each("sounds/out.wav", "link.wav"), 1ms * each(0..12))
+  with_tool(() => {
+    expect run_command("beep -o whole.wav").exit_code == 0
+    scenarios.write_file("sounds/out.wav", "old")
+    file_details.make_symlink("sounds/out.wav", "link.wav")
+
+    process = scenarios.start_command("beep -o {out}")
+    _ = tasks.sleep(delay)
+    process.signal(signal)
+    exit_code = process.wait_for_exit(1s)
+    expect io.list_names("sounds") == ["out.wav"]
+
+    is_saved = read_file_bytes("sounds/out.wav") == read_file_bytes("whole.wav")
+    expect is_saved or read_file("sounds/out.wav") == "old"
+    expect exit_code == Int(signal.exit_code()) or (exit_code == 0 and is_saved)
   })
 }
 
