@@ -36,7 +36,7 @@ pub fn save<T: Owned, E>(path: Path, fill: fn(Draft) -> T fails E | io.Error) ->
     publish(id, path)
     value
   } catch e {
-    _ = Disk.unlink(id)
+    _ = as_cleanup(() => Disk.unlink(id))
     fail e
   }
 

@@ -4,6 +4,7 @@ import system
 import ./assembler
 import ./battery { Battery, Condition }
 import ./drafts
+import ./interrupts { Interrupted }
 import ./playback { Playback }
 import ./presses { Press, Schedule, UnknownButton }
 import ./recording
@@ -97,7 +98,9 @@ fn Options.max_steps(self) -> Size {
   if @out is none { wanted } else { min(wanted, recording.max_steps) }
 }
 
-fn main() -> u8 {
+fn main() -> u8 { interrupts.run(run_command_line) }
+
+fn run_command_line() -> u8 {
   options = cli.read<Options>("droop") catch e { return cli.report(e) }
   run(options.tune.path(), options.out?.path(), options) catch e {
     return match e {
@@ -106,6 +109,7 @@ fn main() -> u8 {
       Failure(:bad_input(message)) => complain(2, message)
       Failure(:lost_sound(cause)) => complain(3, "the sound wasn't saved: {cause}")
       LostLog(lost) => complain(3, "the log is incomplete: {lost.cause}")
+      Interrupted(_) => complain(3, "interrupted")
     }
   }
 

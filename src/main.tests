@@ -239,7 +239,7 @@ test "the sound is saved whole or not at all, whatever fails" with scenarios {
 test "a signal at any moment leaves the old sound or the whole new one, and nothing else"
     with scenarios {
   signal: unix.SignalKind = each(:int, :term, :hup)
-  (out, delay) = (each("sounds/out.wav", "link.wav"), 1ms * each(0..12))
+  (out, delay) = (each("sounds/out.wav", "link.wav"), 1ms * each(0..20))
   with_tool(() => {
     expect run_command("beep -o whole.wav").exit_code == 0
     scenarios.write_file("sounds/out.wav", "old")

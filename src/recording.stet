@@ -3,6 +3,7 @@ import cores
 import io
 import queue { Queue, Request, Response }
 import ./drafts { Draft }
+import ./interrupts
 import ./mixer { Mixer, bytes_per_step }
 import ./pieces { PieceWriter }
 import ./playback { Model, Playback }
@@ -56,6 +57,7 @@ pub fn write_in_order<E>(playback: Playback, steps: Int, add: fn([u8]) fails E) 
 
   var renderer = Renderer(playback), buffer = [u8(0); bytes_per_batch]
   while not renderer.is_finished() {
+    interrupts.check()
     size = renderer.render(edit buffer)
     add(buffer[..size])
   }

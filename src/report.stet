@@ -1,5 +1,6 @@
 // The log of starts, resets and presses, and the account of where the charge went.
 import io
+import ./interrupts
 import ./playback { Ending, Event, Playback }
 import ./supply { Part, Supply }
 import ./units { Microvolts, step_micros, steps_per_second }
@@ -40,6 +41,7 @@ pub fn Reporter.run(edit self, steps: Size = 1 << 16) {
 
   claim if succeeds and @is_finished { EventLog.finish returned _ }
 
+  interrupts.check()
   end = @playback.steps + steps
   while @playback.steps < end and @playback.ending() is none {
     @log.add_all(@playback.watch(end - @playback.steps))
