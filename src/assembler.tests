@@ -69,6 +69,13 @@ test "a tune can fill the ROM, and no more" {
   expect assemble(longest + "jump end") fails Mistake { line_number: 3, problem: :too_long, .. }
 }
 
+test "a tune that's too long is told the true limit" {
+  words = complaint("sleep\n".repeat(70_000)).replace(",", "")
+  limit = words.words().filter_map(word => word.to_int()).last() else panic("it gives a limit")
+  expect complaint("sleep\n".repeat(limit)) == "none"
+  expect assemble("sleep\n".repeat(limit + 1)) fails Mistake { problem: :too_long, .. }
+}
+
 test "a damaged tune is assembled or refused, and never panics" (position: u16, byte: u8) {
   var source = concat([every_command, "\nplay C#4>Bb5:0.25"])
   source[Int(position) % source.size] = byte
