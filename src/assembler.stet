@@ -17,7 +17,7 @@ pub table Problem | message: Str {
   no_notes        | "needs something to play"
   repeated_name   | "already names another place"
   unknown_name    | "doesn't name any place in the tune"
-  too_long        | "doesn't fit in the ROM's 65,536 instructions"
+  too_long        | "doesn't fit, since a tune can have only 65,535 instructions"
 }
 
 pub data Mistake { line_number: Int, text: Text, problem: Problem }
