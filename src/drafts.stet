@@ -41,10 +41,8 @@ pub fn save<T: Owned, E>(path: Path, fill: fn(Draft) -> T fails E | io.Error) ->
   }
 
   // Some folders can't be synced, and then the name lasts as well as their disk makes it.
-  io.File.of(folder, path.display()).sync() catch io.Error {
-    reason: :invalid | :unsupported,
-    ..,
-  } {}
+  parent = io.File.of(folder, path.display())
+  as_cleanup(() => parent.sync()) catch io.Error { reason: :invalid | :unsupported, .. } {}
 
   filled
 }

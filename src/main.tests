@@ -254,6 +254,7 @@ test "a signal at any moment leaves the old sound or the whole new one, and noth
     is_saved = read_file_bytes("sounds/out.wav") == read_file_bytes("whole.wav")
     expect is_saved or read_file("sounds/out.wav") == "old"
     expect exit_code == Int(signal.exit_code()) or (exit_code == 0 and is_saved)
+    if is_saved { expect process.stderr() == "" }
   })
 }
 
