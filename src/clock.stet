@@ -22,6 +22,7 @@ pub type StepTicks = Int where 0 <= it <= max_ticks_per_step
 // is a dive.
 pub fn rate_at(voltage: Microvolts) -> Rate {
   claim if voltage == full_voltage { result == nominal_rate }
+  claim (result == 0) == (voltage <= stall_voltage)
 
   span = full_voltage - stall_voltage
   sag = min(full_voltage - voltage, span)
@@ -32,6 +33,13 @@ pub proof fn less_voltage_is_never_faster(lower: Microvolts, higher: Microvolts)
   require lower <= higher
 
   claim rate_at(lower) <= rate_at(higher)
+}
+
+// A clock that ignored the voltage would never be faster either.
+pub proof fn a_sag_always_slows_it(lower: Microvolts, higher: Microvolts) {
+  require stall_voltage <= lower <= higher - 20_000
+
+  claim rate_at(lower) < rate_at(higher)
 }
 
 pub type Oscillator { pub readonly phase: Phase = 0 }
