@@ -28,8 +28,8 @@ const flat_resistance_factor = 20
 pub data Condition { capacity: MicroampHours, fill: Fill, fresh_resistance: Ohms }
 
 pub type Battery {
-  capacity: MicroampHours,
-  fresh_resistance: Ohms,
+  pub readonly capacity: MicroampHours,
+  pub readonly fresh_resistance: Ohms,
   // The reserve is whatever part of the total isn't ready.
   total: Picocoulombs,
   pub readonly ready: Picocoulombs,

@@ -79,6 +79,16 @@ fn Options.playback(self, take tune: Tune) -> Playback {
       // A thousandth of a percent of a microamp-hour is 36,000 picocoulombs.
       and toy.supply.initial == @capacity.units * @charge.units * 36_000
       and toy.supply.battery.charge() == toy.supply.initial
+      and toy.supply.battery.capacity == @capacity.units
+      and toy.supply.battery.fresh_resistance == @resistance
+  }
+
+  claim if succeeds { result.schedule.has_only(@presses, tune) }
+
+  // Only a WAV file's size can cut the time short.
+  spec asked = @length.map(length => steps_in(length)) else Size.largest()
+  claim if succeeds {
+    result.max_steps == if @out is none { asked } else { min(asked, recording.max_steps) }
   }
 
   condition = Condition {

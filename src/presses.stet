@@ -35,9 +35,7 @@ pub type Schedule { queue: Heap<DuePress> }
 
 pub fn Schedule.new(presses: [Press], tune: Tune) -> Schedule {
   claim succeeds == presses.all(press => tune.buttons.has(press.button))
-  claim if succeeds {
-    result.pending().size == presses.size and has_each(result.pending(), presses, tune)
-  }
+  claim if succeeds { result.has_only(presses, tune) }
 
   var queue = Heap<DuePress>()
   for position, press in presses {
@@ -49,6 +47,10 @@ pub fn Schedule.new(presses: [Press], tune: Tune) -> Schedule {
   }
 
   Schedule { queue }
+}
+
+pub spec fn Schedule.has_only(self, presses: [Press], tune: Tune) -> Bool {
+  @pending().size == presses.size and has_each(@pending(), presses, tune)
 }
 
 spec fn has_each(pending: [DuePress], presses: [Press], tune: Tune) -> Bool {

@@ -20,4 +20,8 @@ pub type Picocoulombs = Int where 0 <= it <= 1 << 60
 pub type Thousandths = Decimal(3)
 pub type Seconds = Thousandths where 0 <= it <= 1_000_000_000
 
-pub fn steps_in(seconds: Seconds) -> Int { seconds.units * steps_per_second / 1000 }
+pub fn steps_in(seconds: Seconds) -> Int {
+  claim result * step_micros == seconds.units * 1000
+
+  seconds.units * steps_per_second / 1000
+}
