@@ -47,6 +47,7 @@ pub spec fn Playback.events(self) -> [Event] { @start.after(@steps).events }
 // Returns a copy whose time is up after this many more steps, if not before.
 pub fn Playback.section(self, steps: Size) -> Playback {
   claim identical(result.start, @start) and result.steps == @steps
+  claim result.max_steps == min(@max_steps, @steps + steps)
 
   Playback { ..self, max_steps: min(@max_steps, @steps + steps) }
 }
@@ -93,6 +94,8 @@ pub spec fn Playback.ends_with(self, steps: Size, ending: Ending, supply: Supply
 pub fn Playback.watch(edit self, steps: Size) -> List<Event> {
   claim never panics
   claim @events() == (old self).events() + result
+  claim old @steps <= @steps <= old @steps + steps
+  claim if steps > 0 and (old self).ending() is none { @steps > old @steps }
 
   var no_sounds = List<Sound>()
   @play(steps, edit no_sounds)
@@ -102,6 +105,7 @@ pub fn Playback.watch(edit self, steps: Size) -> List<Event> {
 pub fn Playback.listen(edit self, edit sounds: [Sound]) -> Size {
   claim never panics
   claim result <= sounds.size and @steps == old @steps + result
+  claim if sounds.size > 0 and (old self).ending() is none { result > 0 }
   claim every at in 0..result { sounds[at] == @start.sound_of(old @steps + at) }
 
   first = @steps

@@ -41,6 +41,11 @@ pub fn Reporter.run(edit self, steps: Size = 1 << 16) {
 
   claim if succeeds and @is_finished { EventLog.finish returned _ }
 
+  // It stops just where a section of this length does, so sections leave no gap in the sound.
+  claim @playback.steps <= old @playback.steps + steps
+  claim if succeeds and not @is_finished { @playback.steps == old @playback.steps + steps }
+  claim if succeeds { @is_finished == (@playback.ending() is not none) }
+
   interrupts.check()
   end = @playback.steps + steps
   while @playback.steps < end and @playback.ending() is none {
