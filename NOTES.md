@@ -2,10 +2,19 @@
 
 ## Open questions
 - The spec doesn't say how large "a whole battery" is. The default is tiny, so that its decline is
-  short enough to listen to, and the speed target is taken to be a real 150 mAh button cell.
+  short enough to listen to, and the speed target is taken to be a real 150 mAh button cell. Time
+  goes with the toy's life, so a toy that draws little misses that target when only the log is asked
+  for. Where the carousel takes 0.8 s, a tune that ends in `label a`, `jump a` takes 39 s, and the ray
+  gun pressed once an hour takes 87 s. Should those be fast too?
 - "Crossed" wires are taken to be swapped, and not shorted together.
 - A sleeping toy still drains its battery, so left alone it would reset in the end, and might play
   again. The recording doesn't wait for that, and ends once it's asleep with no press to come.
+  The default battery would first give 13 hours of silence, but a tiny one can play again within
+  seconds. Should it go on, at least as far as `--length`?
+- The chip acts on a press once. If the press makes it reset, it restarts from the top, even with
+  the button still held. Should it go to the button again, and stutter on that sound?
+- `-o` refuses a pipe or a device other than /dev/null, since those can't be saved whole or not at
+  all. Should it stream to a player? The log would then need somewhere else to go.
 
 ## Rules that must always hold
 1. Every unit of charge that the battery began with is in the battery, in the capacitor or on the
@@ -23,6 +32,7 @@
 ## Other rules
 - The sound begins as the battery goes in, with the capacitor empty, so the first note swoops up.
 - The thresholds are tested every half millisecond. A voltage exactly on one counts as enough.
+- A reset, a press or `sleep` cuts a note off in the square voice, so a softer voice ends in a click.
 - A toy that's off draws nothing. One that's asleep draws 50 microamps.
 - The clock runs at 36 kHz at 4.5 V, and stops at 1 V. With a lower threshold under that, the chip
   freezes with its loads on until they pull the voltage down to the threshold.
@@ -41,3 +51,5 @@
 - A dead or sleeping toy's sound goes on until its motor has stopped.
 - The WAV file is saved whole or not at all, and never over the tune. It's saved even if the log's
   reader leaves early, and the exit code is then 0.
+- Ctrl-C, SIGTERM and SIGHUP leave no unfinished file. A kill or a power cut may leave a hidden one,
+  which the next save under that name removes.

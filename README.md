@@ -105,10 +105,12 @@ the faster loops are proved to give exactly the toy, the sounds and the events t
   current each asks for is only tested.
 
 **Resets**
-- The toy goes off when the capacitor is below the lower threshold, and comes on exactly when it
-  reaches the higher one. While it's off, its clock is stopped and its sequencer is back at the top.
+- The capacitor's voltage is measured once a step, after the battery has topped it up and before the
+  loads draw on it. The toy goes off when that's below the lower threshold, and comes on exactly when
+  it reaches the higher one. While it's off, its clock is stopped and its sequencer is back at the
+  top.
 - Every start, reset and press reaches the log once, in order, with its own time. The count of
-  resets is right. Turning those into text is only tested.
+  resets is right. Turning those into text, and printing it, is only tested.
 
 **Crossed wires**
 - Playing never changes the stored tune.
@@ -116,7 +118,8 @@ the faster loops are proved to give exactly the toy, the sounds and the events t
   its two wires.
 
 **The clock**
-- Less voltage never gives a faster clock.
+- Less voltage never gives a faster clock. A drop of 20 mV always slows it, down to 1 V, where it
+  stops.
 - No tick is lost or invented. The accumulator carries every fraction from one step to the next, and
   the sequencer, the tone and the mixer all count the same whole ticks, wherever a core begins its
   section. The samples that the mixer makes from them are only tested.
@@ -127,8 +130,8 @@ the faster loops are proved to give exactly the toy, the sounds and the events t
   silent and its motor has stopped. A run stops at the first step where one is true, or time is up.
 - Every decline comes to such an end. How soon is only tested.
 - The ending and the account that are given to the log are those of the toy that was made from the
-  options. That has the assembled tune, and the crossings, thresholds, capacitor and charge that you
-  asked for. That it gets your resistance, presses and length is only tested.
+  options. That has the assembled tune, and the crossings, thresholds, capacitor, battery, presses
+  and length that you asked for, except that `-o` limits the length to what a WAV file holds.
 
 **Safety**
 - Playing the toy can't panic. That doesn't cover reading the tune, mixing, the log or the file.
@@ -144,8 +147,9 @@ the faster loops are proved to give exactly the toy, the sounds and the events t
   weren't measured from a real toy.
 - Reading tunes and options, how long a press is held, and the WAV file's format.
 - That several cores write the same file as one does, that its holes stand only for silence, and
-  that it's saved whole or not at all.
-- That the faster loops are really used, and that a button cell's decline renders in seconds.
+  that it's saved whole or not at all, even if a signal stops it.
+- That the faster loops are really used, and that the carousel's decline on a button cell renders
+  in seconds. A toy that draws less lives longer, and takes longer.
 
 ## The code
 src/toy.stet steps the circuit every half millisecond, and is the place to start reading.

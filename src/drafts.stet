@@ -21,7 +21,7 @@ pub fn Draft.sync(self) {
 
 // Has `fill` write a hidden file, and then durably puts that in the path's place. For a link, a
 // pipe, or a path that has anything wrong with it, this does nothing and returns none.
-// `io.save_with` knows what to do with those.
+// `io.save_with` follows a link, and says why it refuses the others.
 pub fn save<T: Owned, E>(path: Path, fill: fn(Draft) -> T fails E | io.Error) -> T? {
   if path.display() == "/dev/null" { return fill(Draft { file: none }) }
 

@@ -13,6 +13,7 @@ import ./supply { Feed, Loads, Part, Supply }
 import ./units { Microvolts, full_voltage, samples_per_step, step_micros, steps_per_second }
 
 // A finger stays down for a tenth of a second, so a chip that starts in that time still sees it.
+// The chip acts on each press only once, even if it restarts while the finger is down.
 const press_steps = steps_per_second / 10
 
 type HeldButton { address: u16, steps_left: Int where it > 0 }
