@@ -6,7 +6,7 @@ import tasks
 import unix
 import server/scenarios { CommandResult, read_file, read_file_bytes, run_command }
 import ./plain { PlainToy }
-import ./samples { greedy_tune }
+import ./samples { greedy_tune, largest_jump }
 
 fn with_tool(scene: fn()) {
   files = [
@@ -318,19 +318,13 @@ test "the log for any options has the plain model's events, end and account" (cr
 fn thousandths(count: Int) -> Text { "{count / 1000}.{(count % 1000).zero_pad(3)}" }
 
 // Records a tune as out.wav, and returns the samples. Its log has to have this CRC-32.
-fn samples_of(source: Str, options: Str, log_crc: u32) -> List<Int> {
+fn samples_of(source: Str, options: Str, log_crc: u32) -> List<i16> {
   scenarios.write_file("tune", source)
   result = run_command("tune {options} -o out.wav")
   expect result.exit_code == 0 and crc.crc32(0, result.stdout) == log_crc
 
   file = read_file_bytes("out.wav") else panic("it was saved")
-  List.filled_by((file.size - 44) / 2, at => Int(i16.wrap(file.load_le16(44 + 2 * at))))
-}
-
-fn largest_jump(audio: [Int]) -> Int {
-  var largest = 0
-  for at in 1..audio.size { largest = max(largest, (audio[at] - audio[at - 1]).abs()) }
-  largest
+  List.filled_by((file.size - 44) / 2, at => i16.wrap(file.load_le16(44 + 2 * at)))
 }
 
 const soft = "voice triangle\nfade off"

@@ -26,7 +26,8 @@ type Samples = [i16; group_samples]
 // The output of an 8-bit DAC.
 type Wave = i16 where -128 <= it <= 127
 
-pub type Mixer { tone_phase: u32 = 0, gain: Gain = 0, motor_angle: u32 = 0 }
+// The gain and the voice are the latest step's.
+pub type Mixer { tone_phase: u32 = 0, gain: Gain = 0, voice: Voice = :square, motor_angle: u32 = 0 }
 
 // Returns the mixer as it would be after every step that the toy has taken so far.
 pub fn Mixer.following(toy: Toy) -> Mixer {
@@ -43,6 +44,7 @@ pub spec fn Mixer.past(self, sound: Sound) -> Mixer {
   Mixer {
     tone_phase: @tone_phase +% u32(ticks * sound.pitch),
     gain: sound.gain,
+    voice: sound.voice,
     motor_angle: @motor_angle +% sound.motor_speed * samples_per_step,
   }
 }
@@ -75,10 +77,12 @@ type Group {
 }
 
 spec fn Group.has_lane(self, k: Int, mixer: Mixer, sound: Sound) -> Bool {
+  // A note dies away in its own voice, whatever silences it.
+  falls_silent = mixer.gain > 0 and sound.gain == 0
+  voice = if falls_silent { mixer.voice } else { sound.voice }
   0 <= k < lanes
     and (@clock_phase[k], @rate[k], @pitch[k]) == (sound.clock_phase, sound.rate, sound.pitch)
-    and (@voice[k], @end_gain[k], @motor_speed[k])
-      == (code(sound.voice), sound.gain, sound.motor_speed)
+    and (@voice[k], @end_gain[k], @motor_speed[k]) == (code(voice), sound.gain, sound.motor_speed)
     and (@tone_phase[k], @start_gain[k], @motor_angle[k])
       == (mixer.tone_phase, mixer.gain, mixer.motor_angle)
 }

@@ -1,21 +1,25 @@
+import sim
 import ./battery { Condition }
-import ./samples { greedy_tune, strong, toy_with, weak }
+import ./samples { any_twins, greedy_tune, largest_jump, strong, toy_with, weak }
 import ./tune { Voice }
 
 // The plain version, which adds to the accumulator and ticks the chip one sample at a time.
-type PlainMixer { tone_phase: u32 = 0, gain: Int = 0, angle: u32 = 0 }
+type PlainMixer { tone_phase: u32 = 0, gain: Int = 0, voice: Voice = :square, angle: u32 = 0 }
 
 fn PlainMixer.render(edit self, sound: Sound) -> List<i16> {
+  // As the speaker falls silent, it keeps the voice that was sounding.
+  if sound.gain > 0 { @voice = sound.voice }
+
   var accumulator: Int = sound.clock_phase, gain = @gain
   var output = List<i16>()
   for _ in 0..24 {
-    var level = 256 * @dac(sound.voice)
+    var level = 256 * @dac()
     accumulator += sound.rate
     if accumulator >= 65_536 {
       accumulator -= 65_536
       @tone_phase +%= u32(sound.pitch)
       share = accumulator * ((1 << 24) / Int(sound.rate)) / 65_536
-      level = level / 256 * (256 - share) + @dac(sound.voice) * share
+      level = level / 256 * (256 - share) + @dac() * share
     }
 
     gain += (sound.gain - @gain) / 24
@@ -28,8 +32,8 @@ fn PlainMixer.render(edit self, sound: Sound) -> List<i16> {
   output
 }
 
-fn PlainMixer.dac(self, voice: Voice) -> Int {
-  match voice {
+fn PlainMixer.dac(self) -> Int {
+  match @voice {
     :square => plain_square(@tone_phase)
     :pulse => plain_pulse(@tone_phase)
     :triangle => plain_triangle(@tone_phase)
@@ -101,6 +105,62 @@ test "it matches through a toy's decline, and no tick is lost between steps" {
 
   expect mixer.samples(sounds) == plain.samples(sounds)
   expect mixer == Mixer.following(toy)
+}
+
+// Mixes these steps all at once, and also as if a section began at each of them.
+fn expect_plain_sound(take toy: Toy, steps: Size, press_at: fn(Int) -> u16?) {
+  var plain = PlainMixer {}, sounds = List<Sound>(), expected = List<i16>()
+  for step in 0..steps {
+    var joining = Mixer.following(toy)
+    if press_at(step) is some(address) { toy.press(address) }
+    toy.step()
+
+    audio = plain.render(toy.sound())
+    expect joining.samples([toy.sound()]) == audio
+    sounds.push(toy.sound())
+    expected.extend(audio)
+  }
+
+  var mixer = Mixer {}
+  expect mixer.samples(sounds) == expected
+}
+
+test "it matches for any toy and presses, wherever a section begins" (gap: u8) {
+  (toy, _) = any_twins()
+  expect_plain_sound(toy, 1000, step => if step % (1 + Int(gap)) == 0 {
+    u16(Sim.below(9))
+  } else {
+    none
+  })
+}
+
+test "it matches in each voice, whatever a button does first" {
+  first = each("voice pulse", "voice saw", "play -", "play C5", "volume 0", "sleep")
+  toy = toy_with("voice {each(Voice.all)}\nplay A4\n{first}\nplay C5:0.01", strong)
+  expect_plain_sound(toy, 100, step => if step == 64 { 2 } else { none })
+}
+
+test "a toy whose notes are all soft never clicks, whatever cuts them off" (gap: u8) {
+  silencer = sim.one_of(["sleep", "play -:0.01", "volume 0", "fade fast\nplay A2:3"])
+  source = """
+    voice {sim.one_of(Voice.all)}
+    voice triangle
+    fade off
+    lamps 3
+    play A2:{sim.one_of(["0.01", "0.1", "1"])}
+    {silencer}
+    """
+
+  condition = Condition { ..weak, capacity: 1 + Sim.below(30), fresh_resistance: 1 + Sim.below(60) }
+  var toy = toy_with(source, condition), mixer = Mixer {}, sounds = List<Sound>()
+  for _ in 0..4000 {
+    if Sim.below(2 + 20 * Int(gap)) == 1 { toy.press(0) }
+    toy.step()
+    sounds.push(toy.sound())
+  }
+
+  // The wave moves by up to 375 in a sample, and the gain's ramp by up to 1,000.
+  expect largest_jump(mixer.samples(sounds)) <= 1375
 }
 
 test "every rate's reciprocal is exact" {

@@ -80,3 +80,13 @@ pub fn expect_same_state(toy: Toy, plain: PlainToy) {
   expect toy.sequencer.pitch == plain.chip.pitch
   expect toy.sequencer.loudness() == plain.chip.loudness()
 }
+
+// The most that two neighboring samples differ by.
+pub fn largest_jump(audio: [i16]) -> Int {
+  var largest = 0
+  for at in 1..audio.size {
+    largest = max(largest, (Int(audio[at]) - audio[at - 1]).abs())
+  }
+
+  largest
+}
