@@ -28,11 +28,15 @@
 6. The recording doesn't call the battery dead while the toy could still restart.
 7. A whole battery's decline renders in seconds.
 8. The log has each start and reset once, at the time that it happened.
+9. A note dies away in its own voice, whatever silences it, and wherever in the recording that falls.
 
 ## Other rules
 - The sound begins as the battery goes in, with the capacitor empty, so the first note swoops up.
 - The thresholds are tested every half millisecond. A voltage exactly on one counts as enough.
-- A reset, a press or `sleep` cuts a note off in the square voice, so a softer voice ends in a click.
+- A note that's cut off dies away over half a millisecond. After a reset, a press or `sleep`, its
+  wave holds its place meanwhile. If a press starts a new note within that time, the new one takes
+  over at once, in the square voice.
+- `--length` and a full WAV file stop the recording and not the toy, so a note doesn't fade there.
 - A toy that's off draws nothing. One that's asleep draws 50 microamps.
 - The clock runs at 36 kHz at 4.5 V, and stops at 1 V. With a lower threshold under that, the chip
   freezes with its loads on until they pull the voltage down to the threshold.

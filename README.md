@@ -124,6 +124,11 @@ the faster loops are proved to give exactly the toy, the sounds and the events t
   the sequencer, the tone and the mixer all count the same whole ticks, wherever a core begins its
   section. The samples that the mixer makes from them are only tested.
 
+**Voices**
+- In the step where the speaker falls silent, for whatever reason, the mixer picks the voice that was
+  sounding just before, even if a core begins its section there. In any other step it picks the
+  chip's voice. The samples that it makes in that voice are only tested.
+
 **The ending**
 - "The battery is dead" means that no rest or press would have started the toy again. "The toy is
   asleep" means that it has power, is asleep, and has no press held or to come. Either way it's
@@ -140,9 +145,9 @@ the faster loops are proved to give exactly the toy, the sounds and the events t
 ## What's only tested
 - That the full step behaves as a separate, plain model of the toy does, and that the printed log
   has that model's numbers.
-- The sound: tuning, tempo, and that pitch follows the voltage. The vectorized mixer is compared,
-  sample for sample, with a plain one. That the speaker and the motor together never clip is checked
-  at run time.
+- The sound: tuning, tempo, that pitch follows the voltage, and that a soft note doesn't click when
+  it's cut off. The vectorized mixer is compared, sample for sample, with a plain one. That the
+  speaker and the motor together never clip is checked at run time.
 - The chip's, battery's, capacitor's and motor's curves. Those were chosen for their sound, and
   weren't measured from a real toy.
 - Reading tunes and options, how long a press is held, and the WAV file's format.

@@ -34,6 +34,7 @@ pub fn Mixer.following(toy: Toy) -> Mixer {
   Mixer {
     tone_phase: toy.tone_phase,
     gain: toy.sound().gain,
+    voice: toy.sound().voice,
     motor_angle: toy.motor.angle +% toy.motor.speed() * samples_per_step,
   }
 }
@@ -101,7 +102,8 @@ pub fn Mixer.render(edit self, sounds: [Sound], edit bytes: [u8]) {
     proof after_two_parts(old self, sounds, first, end, end - first)
     edit out = bytes[first * bytes_per_step..end * bytes_per_step]
     if @gain == 0 and sounds[first..end].all(sound => sound.is_blank()) {
-      proof blanks_change_nothing(self, sounds[first..end], end - first)
+      proof blanks_change_only_the_voice(self, sounds[first..end], end - first)
+      @voice = sounds[end - 1].voice
       out.fill(0)
       continue
     }
@@ -131,9 +133,11 @@ inline fn Mixer.load(edit self, sounds: [Sound], edit group: Group) {
   for k, sound in sounds {
     invariant self == (old self).after(sounds, k)
 
+    // Whatever cuts a note off may also have changed the chip's voice.
+    is_dying_away = @gain > 0 and sound.gain == 0
     group.clock_phase[k] = sound.clock_phase
     group.rate[k] = sound.rate
-    group.voice[k] = code(sound.voice)
+    group.voice[k] = code(if is_dying_away { @voice } else { sound.voice })
     group.start_gain[k] = @gain
     group.end_gain[k] = sound.gain
     group.tone_phase[k] = @tone_phase
@@ -144,6 +148,7 @@ inline fn Mixer.load(edit self, sounds: [Sound], edit group: Group) {
     ticks = (u32(sound.clock_phase) + u32(sound.rate) * samples_per_step) / clock.tick
     @tone_phase +%= ticks * sound.pitch
     @gain = sound.gain
+    @voice = sound.voice
     @motor_angle +%= sound.motor_speed * samples_per_step
   }
 }

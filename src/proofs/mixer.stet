@@ -11,10 +11,10 @@ proof fn after_two_parts(mixer: Mixer, sounds: [Sound], first: Int, end: Int, co
   if count > 0 { after_two_parts(mixer, sounds, first, end, count - 1) }
 }
 
-proof fn blanks_change_nothing(mixer: Mixer, sounds: [Sound], count: Int) {
+proof fn blanks_change_only_the_voice(mixer: Mixer, sounds: [Sound], count: Int) {
   require mixer.gain == 0, every sound in sounds { sound.is_blank() }
 
-  claim mixer.after(sounds, count) == mixer
+  claim Mixer { ..mixer.after(sounds, count), voice: mixer.voice } == mixer
 }
 
 // Whether these are a lane's clock phase and tone phase after so many samples.
