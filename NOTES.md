@@ -1,20 +1,7 @@
 # Notes
 
 ## Open questions
-- The spec doesn't say how large "a whole battery" is. The default is tiny, so that its decline is
-  short enough to listen to, and the speed target is taken to be a real 150 mAh button cell. Time
-  goes with the toy's life, so a toy that draws little misses that target when only the log is asked
-  for. Where the carousel takes 0.8 s, a tune that ends in `label a`, `jump a` takes 39 s, and the ray
-  gun pressed once an hour takes 87 s. Should those be fast too?
-- "Crossed" wires are taken to be swapped, and not shorted together.
-- A sleeping toy still drains its battery, so left alone it would reset in the end, and might play
-  again. The recording doesn't wait for that, and ends once it's asleep with no press to come.
-  The default battery would first give 13 hours of silence, but a tiny one can play again within
-  seconds. Should it go on, at least as far as `--length`?
-- The chip acts on a press once. If the press makes it reset, it restarts from the top, even with
-  the button still held. Should it go to the button again, and stutter on that sound?
-- `-o` refuses a pipe or a device other than /dev/null, since those can't be saved whole or not at
-  all. Should it stream to a player? The log would then need somewhere else to go.
+None.
 
 ## Rules that must always hold
 1. Every unit of charge that the battery began with is in the battery, in the capacitor or on the
@@ -26,7 +13,8 @@
 5. Less voltage never makes the clock faster, and no tick is lost or invented on the way to the
    audio, so pitch and tempo droop together.
 6. The recording doesn't call the battery dead while the toy could still restart.
-7. A whole battery's decline renders in seconds.
+7. A whole battery, which is a 150 mAh button cell, renders in seconds. That goes for any toy, for
+   as much of its life as a WAV file holds. A log of days or months may take longer, in proportion.
 8. The log has each start and reset once, at the time that it happened.
 9. A note dies away in its own voice, whatever silences it, and wherever in the recording that falls.
 
@@ -42,6 +30,8 @@
   freezes with its loads on until they pull the voltage down to the threshold.
 - A press is held for a tenth of a second, and is lost if the toy is off for all of that time. Of
   two presses at the same moment, the later one on the command line wins.
+- The chip acts on each press once. If it then resets, it plays from the top, even with the button
+  still held.
 - A press interrupts whatever is playing. Like a restart, it puts the voice, fade, volume, lamps and
   motor back to how they start.
 - Each note, slide, rest and command has one address, counting from 0, except that `tempo`, `label`
@@ -50,10 +40,14 @@
 - The ROM holds 65,535 instructions and a final `sleep`, which is left out if the tune as written
   can't reach it. A shorter tune is repeated to fill the ROM, so a crossed address always reads part
   of the tune.
+- Crossed wires are swapped, and not shorted.
 - Crossings apply in the order given, to every instruction that's fetched. They don't affect the
   voices' waveforms.
+- The sound ends once the toy is asleep with no press to come, even if it would later reset and play
+  again. `--length` can only shorten it.
 - A dead or sleeping toy's sound goes on until its motor has stopped.
 - The WAV file is saved whole or not at all, and never over the tune. It's saved even if the log's
   reader leaves early, and the exit code is then 0.
+- `-o` refuses pipes, and devices other than /dev/null.
 - Ctrl-C, SIGTERM and SIGHUP leave no unfinished file. A kill or a power cut may leave a hidden one,
   which the next save under that name removes.

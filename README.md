@@ -90,6 +90,11 @@ the disk sets the time.
 | The same with `--capacitor 47` | 4 hours, 1.5 GB | 370,000 | 0.37 s |
 | The ray gun, with the presses and the crossings above | 10 hours, 3.6 GB | 8,000 | 0.52 s |
 
+Any toy renders in seconds, for as much of its life as a WAV file holds, which is 12.4 hours. Without
+`-o`, the log of a toy that draws little can run to days or months, and takes longer in proportion.
+A tune of just `label a` and `jump a` lasts 2.6 days on that cell. Its first 12.4 hours take 5 s,
+and its whole log takes 16 s.
+
 Long silences are left as holes in the file, which read as zeros and take no room on most disks. If
 `-o` names a symbolic link, the file is written in full by one core, which is a few times slower.
 
@@ -153,8 +158,8 @@ the faster loops are proved to give exactly the toy, the sounds and the events t
 - Reading tunes and options, how long a press is held, and the WAV file's format.
 - That several cores write the same file as one does, that its holes stand only for silence, and
   that it's saved whole or not at all, even if a signal stops it.
-- That the faster loops are really used, and that the carousel's decline on a button cell renders
-  in seconds. A toy that draws less lives longer, and takes longer.
+- That the faster loops are really used, and that two toys on a button cell render in seconds: the
+  carousel, and that idle loop for as long as a WAV file holds.
 
 ## The code
 src/toy.stet steps the circuit every half millisecond, and is the place to start reading.

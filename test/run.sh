@@ -56,6 +56,13 @@ ln -s circle.wav circle.wav
 expect_exit 3 "$PROGRAM" "$tunes/carousel.tune" -o circle.wav
 expect_text out 'the battery is dead'
 
+# Pipes are refused, and so are devices other than /dev/null.
+mkfifo pipe.wav
+for refused in pipe.wav /dev/zero; do
+  expect_exit 3 timeout 30 "$PROGRAM" "$tunes/carousel.tune" -o $refused
+  expect_text err "the sound wasn't saved"
+done
+
 # A write that fails partway leaves the old file and no draft, and the log is still whole.
 expect_exit 3 sh -c 'trap "" XFSZ; ulimit -f 1000; "$@"' sh \
   "$PROGRAM" "$tunes/carousel.tune" --capacity 10 -o again.wav

@@ -16,3 +16,8 @@ tr -d , < log | awk '
 "$PROGRAM" "$tune" --capacity 3000 -o /dev/null > log 2> err
 grep -q '44739.2420 s  end    time is up' log
 grep -q 'a WAV file is full' err
+
+# A toy that's always fetching gets no help from the faster loops. It takes about 5 s.
+printf 'label a\njump a\n' > idle.tune
+timeout 60 "$PROGRAM" idle.tune --capacity 150 -o /dev/null > log 2> err
+grep -q '44739.2420 s  end    time is up' log
