@@ -17,6 +17,11 @@ None.
    as much of its life as a WAV file holds. A log of days or months may take longer, in proportion.
 8. The log has each start and reset once, at the time that it happened.
 9. A note dies away in its own voice, whatever silences it, and wherever in the recording that falls.
+10. A clip has exactly the samples that an unlimited recording has at those times, so neighboring
+    clips join with nothing lost or repeated.
+11. Every start, reset and press in a marked clip has one marker, on its own sample, and there are
+    no others.
+12. Asking for a clip never changes what the toy does.
 
 ## Other rules
 - The sound begins as the battery goes in, with the capacitor empty, so the first note swoops up.
@@ -24,7 +29,8 @@ None.
 - A note that's cut off dies away over half a millisecond. After a reset, a press or `sleep`, its
   wave holds its place meanwhile. If a press starts a new note within that time, the new one takes
   over at once, in the square voice.
-- `--length` and a full WAV file stop the recording and not the toy, so a note doesn't fade there.
+- `--length`, a full WAV file and a clip's edges cut the recording and not the toy, so a note doesn't
+  fade there.
 - A toy that's off draws nothing. One that's asleep draws 50 microamps.
 - The clock runs at 36 kHz at 4.5 V, and stops at 1 V. With a lower threshold under that, the chip
   freezes with its loads on until they pull the voltage down to the threshold.
@@ -51,3 +57,11 @@ None.
 - `-o` refuses pipes, and devices other than /dev/null.
 - Ctrl-C, SIGTERM and SIGHUP leave no unfinished file. A kill or a power cut may leave a hidden one,
   which the next save under that name removes.
+- A place's seconds are written as `--length`'s are, but with no sign of their own. So `-1`, `+1`
+  and `end+-1` are malformed, as is `reset:0`.
+- If neither of a clip's places ever happens, the error names `--from`'s.
+- A clip's line is printed once its file is written, just before that takes the old one's place. So
+  a write that fails leaves no clip line, and a clip line that can't be printed leaves the old file.
+- A clip that exactly fills a WAV file gets no warning.
+- Markers that share a sample stay separate. Their ids count from 1 in each file.
+- Apart from saving its own sound, a clip takes at most about three times as long as the log alone.
