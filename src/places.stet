@@ -1,0 +1,61 @@
+// The places where a clip can begin and end, such as 2.5, reset:1-10 or end.
+import ./units { steps_per_second }
+
+pub type Switch = start | reset
+
+// `nth` counts from 1.
+pub type Landmark = beginning | nth(Switch, Int) | last(Switch) | end
+
+// Some steps after a landmark, or before it.
+pub data Place { landmark: Landmark, offset: Offset = 0, spelling: Text }
+
+const max_offset = 1_000_000_000 * steps_per_second
+type Offset = Int where -max_offset <= it <= max_offset
+
+// Seconds, as the log writes them.
+type LogSeconds = Decimal(4)
+const units_per_step = 10_000 / steps_per_second
+
+const signs = ascii_set("+-")
+
+Place is Shown {
+  fn text(self) -> Text { @spelling }
+}
+
+pub Place is FromText {
+  misfit = "must be a place, such as 2.5, start:3, reset:last or end-10, in whole half milliseconds"
+
+  fn read(text: Str) -> Place? {
+    if parse_steps(text) is some(offset) {
+      return Place { landmark: :beginning, offset, spelling: text }
+    }
+
+    name = landmark_name(text)
+    place = Place { landmark: try parse_landmark(name), spelling: text }
+    if name == text { return place }
+
+    steps = try parse_steps(text[name.size + 1..])
+    Place { ..place, offset: if text[name.size] == '-' { -steps } else { steps } }
+  }
+}
+
+fn landmark_name(place: Str) -> Str { place[..place.find_in(signs) else place.size] }
+
+fn parse_landmark(name: Str) -> Landmark? {
+  if name == "end" { return :end }
+
+  (word, some(ordinal)) = name.cut(':') else return none
+  switch = try Switch.from_name(word)
+  if ordinal == "last" { return :last(switch) }
+
+  // A number that's too large to hold is just another that no log reaches.
+  number = try ordinal.bytes.parse_size_clamped()
+  if number == 0 { none } else { :nth(switch, number) }
+}
+
+fn parse_steps(seconds: Str) -> Offset? {
+  if seconds.find_in(signs) == 0 { return none }
+
+  count = (try LogSeconds.read(seconds)).units
+  if count % units_per_step == 0 { Offset.of(count / units_per_step) } else { none }
+}
