@@ -1,4 +1,5 @@
 // The places where a clip can begin and end, such as 2.5, reset:1-10 or end.
+import ./playback { Event }
 import ./units { steps_per_second }
 
 pub type Switch = start | reset
@@ -58,4 +59,44 @@ fn parse_steps(seconds: Str) -> Offset? {
 
   count = (try LogSeconds.read(seconds)).units
   if count % units_per_step == 0 { Offset.of(count / units_per_step) } else { none }
+}
+
+pub data NeverHappens { name: Text }
+
+// Looks out for a place's landmark as a run's events go by, so that they needn't be kept.
+pub type Finder { pub readonly place: Place, count: Int = 0, found: Size? = none }
+
+pub fn Finder.new(take place: Place) -> Finder { Finder { place } }
+
+pub fn Finder.add_all(edit self, events: [Event]) {
+  for event in events { @add(event) }
+}
+
+fn Finder.add(edit self, event: Event) {
+  match @place.landmark {
+    :nth(switch, number) if is_a(switch, event) => {
+      @count += 1
+      if @count == number { @found = event.step }
+    }
+    :last(switch) if is_a(switch, event) => @found = event.step
+    else => {}
+  }
+}
+
+// The place's step, once it has had all the events of a run of this length.
+pub fn Finder.step(self, length: Size) -> Size {
+  landmark = match @place.landmark {
+    :beginning => 0
+    :end => length
+    :nth(_, _) | :last(_) => @found else fail NeverHappens { name: landmark_name(@place.spelling) }
+  }
+
+  (landmark + @place.offset).clamp(0, length)
+}
+
+fn is_a(switch: Switch, event: Event) -> Bool {
+  match switch {
+    :start => event.kind is :start(_)
+    :reset => event.kind is :reset(_)
+  }
 }

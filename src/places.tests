@@ -36,3 +36,34 @@ test "anything else is refused" {
 test "any text is read without a panic" (text: Text) {
   _ = Place.read(each("", "end", "reset:") + text)
 }
+
+// Finds a place in a run of 100 steps, whose events come in two batches.
+fn step_of(text: Str) -> Int {
+  var finder = Finder(Place.read(text) else panic("{text} should be a place"))
+  finder.add_all([Event { step: 5, kind: :press("a", false) }, Event { step: 10, kind: :start(9) }])
+  finder.add_all([
+    Event { step: 20, kind: :reset(1) },
+    Event { step: 30, kind: :start(9) },
+    Event { step: 40, kind: :press("a", true) },
+  ])
+
+  finder.step(100)
+}
+
+test "starts and resets are counted apart, from 1" {
+  expect ["start:1", "start:2", "start:last"].map(text => step_of(text)) == [10, 30, 30]
+  expect ["reset:1", "reset:last", "0.01", "end"].map(text => step_of(text)) == [20, 20, 20, 100]
+}
+
+test "a place outside the run moves to its nearer end, after its seconds are added" {
+  expect ["start:1-0.0045", "start:1-1", "end-1"].map(text => step_of(text)) == [1, 0, 0]
+  expect ["reset:1+0.0395", "reset:1+1", "1"].map(text => step_of(text)) == [99, 100, 100]
+}
+
+test "a start or a reset that never happens is named" {
+  expect step_of("reset:2-1") fails NeverHappens { name: "reset:2" }
+  expect step_of("start:3") fails NeverHappens { name: "start:3" }
+
+  unused = Finder(Place.read("reset:last") else panic("it's a place"))
+  expect unused.step(100) fails NeverHappens { name: "reset:last" }
+}
