@@ -3,8 +3,10 @@ import io
 import system
 import ./assembler
 import ./battery { Battery, Condition }
+import ./clips { Clip }
 import ./drafts
 import ./interrupts { Interrupted }
+import ./places { NeverHappens, Place }
 import ./playback { Playback }
 import ./presses { Press, Schedule, UnknownButton }
 import ./recording
@@ -31,7 +33,11 @@ claim before record(_, wav_file) {
   any io.read_text(tune_file, _) returned _ { io.is_same_file(tune_file, wav_file) returned false }
 }
 
-claim never uses files except [files.read, record]
+claim before record_clip(_, wav_file, _) {
+  any io.read_text(tune_file, _) returned _ { io.is_same_file(tune_file, wav_file) returned false }
+}
+
+claim never uses files except [files.read, record, record_clip]
 
 // Plays a tune on a toy whose battery is dying, and prints a log of its resets.
 data Options {
@@ -46,7 +52,11 @@ data Options {
   presses: List<Press>,  // press a button, as in fire@2.5, or fire@2.5+4 for every 4 s
   crossings: List<Crossing>,  // swap two address wires, as in 0:3
   length: Seconds?,  // stop after this long, even if the toy is still going
-} where reset_below < restart_at, "--reset-below has to be less than --restart-at"
+  from: Place?,  // save a clip that begins here, as in 2.5, start:3 or reset:1-10
+  to: Place?,  // save a clip that stops here, as in reset:last+0.25 or end
+}
+  where reset_below < restart_at, "--reset-below has to be less than --restart-at",
+    out is not none or (from is none and to is none), "--from and --to need -o"
 
 Options is cli.Cli {
   tune as "TUNE",
@@ -59,7 +69,9 @@ Options is cli.Cli {
   restart_at as "--restart-at VOLTS",
   presses as "--press BUTTON@TIME",
   crossings as "--cross WIRE:WIRE",
-  length as "--length SECONDS"
+  length as "--length SECONDS",
+  from as "--from PLACE",
+  to as "--to PLACE"
 }
 
 type MilliampHours = Thousandths where 0.001 <= it <= 3000
@@ -85,10 +97,11 @@ fn Options.playback(self, take tune: Tune) -> Playback {
 
   claim if succeeds { result.schedule.has_only(@presses, tune) }
 
-  // Only a WAV file's size can cut the time short.
+  // Only a WAV file's size can cut the time short, and not even that for a clip.
   spec asked = @length.map(length => steps_in(length)) else Size.largest()
   claim if succeeds {
-    result.max_steps == if @out is none { asked } else { min(asked, recording.max_steps) }
+    is_whole_sound = @out is not none and @from is none and @to is none
+    result.max_steps == if is_whole_sound { min(asked, recording.max_steps) } else { asked }
   }
 
   condition = Condition {
@@ -105,8 +118,10 @@ fn Options.playback(self, take tune: Tune) -> Playback {
 
 fn Options.max_steps(self) -> Size {
   wanted = @length.map(length => steps_in(length)) else Size.largest()
-  if @out is none { wanted } else { min(wanted, recording.max_steps) }
+  if @out is none or @wants_clip() { wanted } else { min(wanted, recording.max_steps) }
 }
+
+fn Options.wants_clip(self) -> Bool { @from is not none or @to is not none }
 
 fn main() -> u8 { interrupts.run(run_command_line) }
 
@@ -116,6 +131,7 @@ fn run_command_line() -> u8 {
     return match e {
       assembler.Mistake(mistake) => complain(1, "{options.tune.text()}, {mistake}")
       UnknownButton(button) => complain(2, "the tune has no button called '{button.name}'")
+      NeverHappens(place) => complain(2, "{place.name} never happens")
       Failure(:bad_input(message)) => complain(2, message)
       Failure(:lost_sound(cause)) => complain(3, "the sound wasn't saved: {cause}")
       LostLog(lost) => complain(3, "the log is incomplete: {lost.cause}")
@@ -139,8 +155,17 @@ fn run(tune_file: Path, out: Path?, options: Options) {
 
   if is_the_tune { fail Failure.bad_input("--out would overwrite the tune") }
 
-  steps = record(playback, wav_file) catch io.Error(e) { fail Failure.lost_sound(e) }
-  if steps == recording.max_steps { Log.line("droop: the sound stops where a WAV file is full") }
+  is_full = {
+    if options.wants_clip() {
+      record_clip(playback, wav_file, options).is_cut_off
+    } else {
+      record(playback, wav_file) == recording.max_steps
+    }
+  } catch io.Error(e) {
+    fail Failure.lost_sound(e)
+  }
+
+  if is_full { Log.line("droop: the sound stops where a WAV file is full") }
 }
 
 fn print_log(playback: Playback) {
@@ -164,6 +189,42 @@ fn record(playback: Playback, wav_file: Path) -> Int {
   while not reporter.is_finished { reporter.run() }
   io.save_with(wav_file, add => recording.write_in_order(playback, reporter.playback.steps, add))
   reporter.playback.steps
+}
+
+// Prints the whole log, which settles where the clip is, and then saves that.
+fn record_clip(playback: Playback, wav_file: Path, options: Options) -> Clip {
+  proved require playback.steps == 0
+
+  claim never uses files except [drafts.save, recording.write_clip, drafts.Draft.sync, io.save_with]
+  claim before drafts.save(path, _) { identical(path, wav_file) }
+  claim before io.save_with(path) { identical(path, wav_file) }
+
+  edges = [options.from else places.beginning(), options.to else places.end()]
+  var reporter = Reporter(playback, edges)
+  while not reporter.is_finished { reporter.run() }
+
+  from = reporter.finders[0].step(reporter.playback.steps)
+  to = reporter.finders[1].step(reporter.playback.steps)
+  if to <= from {
+    fail Failure.bad_input("the clip is empty, since --to isn't after --from")
+  }
+
+  // Its line is printed before the file has its name, so that a lost log leaves the old file.
+  clip = Clip(playback, from, to)
+  saved = drafts.save(wav_file, file => {
+    recording.write_clip(clip, file)
+    file.sync()
+    reporter.describe_clip(clip)
+  })
+
+  if saved is none {
+    io.save_with(wav_file, add => {
+      recording.write_clip_in_order(clip, add)
+      reporter.describe_clip(clip)
+    })
+  }
+
+  clip
 }
 
 fn complain(exit_code: u8, message: Str) -> u8 {

@@ -13,6 +13,8 @@ fn with_tool(scene: fn()) {
     ("beep", "play A4:0.2"),
     ("doorbell", "sleep\nbutton ring\nplay A4:0.2"),
     ("greedy", greedy_tune),
+    ("horn", "play C5\nsleep\nbutton horn\nvoice saw\nfade off\nmotor on\nplay C7>C5:2"),
+    ("loop", "voice triangle\nfade off\nlamps 3\nlabel a\nplay C4 E4 G4\njump a"),
     ("scale", "tempo 1000\nplay C4 D4 E4 F4"),
     ("wrong", "play A4\nplay H4"),
   ]
@@ -107,6 +109,11 @@ test "a mistake in the command line exits with 2" with scenarios {
     "beep --press ring@1",
     "doorbell --press ring",
     "beep --length -1",
+    "beep --from 0",
+    "beep --to end",
+    "beep --from reset:0 -o out.wav",
+    "beep --to 0.0001 -o out.wav",
+    "beep --from 0 -o ./beep",
   ]
 
   with_tool(
@@ -377,5 +384,64 @@ test "a note that a press starts at once is in the square voice from the first" 
   with_tool(() => {
     _ = samples_of("{soft_until_pressed}\nplay C5", "--press b@0.25", log_crc: 4_147_397_364)
     expect read_file_bytes("out.wav").map(file => crc.crc32(0, file)) == 1_554_580_774
+  })
+}
+
+const short_loop = "loop --capacity 0.1 --length 3"
+const honking = "horn --capacity 0.05 --press horn@1+0.5 --press horn@1.555 --length 4.5"
+
+// Saves a clip as clip.wav, and returns that. The log has to be the plain one and then this line.
+fn clip_of(toy: Str, options: Str, line: Str) -> List<u8> {
+  expect run_command("{toy} {options} -o clip.wav")
+    == CommandResult { stdout: "{run_command(toy).stdout}\n{line}\n" }
+  read_file_bytes("clip.wav") else panic("it was saved")
+}
+
+test "a clip can run from the last start to a little after the last reset" with scenarios {
+  with_tool(() => {
+    line = "Clip from 40.5250 s to 40.8345 s, with 1 reset"
+    file = clip_of("loop --capacity 0.1", "--from start:last --to reset:last+0.25", line)
+    expect file.size == 44 + 2 * 14_856
+  })
+}
+
+test "a clip whose places are outside the run is the whole recording" with scenarios {
+  with_tool(() => {
+    file =
+      clip_of(honking, "--from end-60 --to 99", "Clip from 0.0000 s to 4.5000 s, with 7 resets")
+    expect run_command("{honking} -o whole.wav").exit_code == 0
+    expect file.size == 44 + 2 * 216_000 and read_file_bytes("whole.wav") == file
+  })
+}
+
+test "neighboring clips join up, by both ways of saving" with scenarios {
+  (cut, out) = (each("0.0005", "reset:1", "start:2+0.0005", "end-0.0005"), each("a.wav", "link"))
+  with_tool(() => {
+    file_details.make_symlink("a.wav", "link")
+    [whole, first, second] = ["", "--to {cut}", "--from {cut}"].map(options => {
+      expect run_command("{honking} {options} -o {out}").exit_code == 0
+      read_file_bytes("a.wav") else panic("it was saved")
+    }) else panic("there are three")
+
+    expect concat([first[44..], second[44..]]) == whole[44..]
+  })
+}
+
+test "a clip that can't be found gives the plain log, and leaves the old file" with scenarios {
+  empty = "the clip is empty, since --to isn't after --from"
+  (options, message) = each(
+    ("--from reset:4", "reset:4 never happens"),
+    ("--from 9 --to start:5-1", "start:5 never happens"),
+    ("--from reset:2 --to start:2", empty),
+    ("--from 4 --to 5", empty),
+    ("--to 0", empty),
+  )
+
+  with_tool(() => {
+    scenarios.write_file("out.wav", "old")
+    log = run_command(short_loop).stdout
+    expect run_command("{short_loop} {options} -o out.wav")
+      == CommandResult { exit_code: 2, stdout: log, stderr: "droop: {message}\n" }
+    expect read_file("out.wav") == "old"
   })
 }

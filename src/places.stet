@@ -61,6 +61,10 @@ fn parse_steps(seconds: Str) -> Offset? {
   if count % units_per_step == 0 { Offset.of(count / units_per_step) } else { none }
 }
 
+pub fn beginning() -> Place { Place { landmark: :beginning, spelling: "0" } }
+
+pub fn end() -> Place { Place { landmark: :end, spelling: "end" } }
+
 pub data NeverHappens { name: Text }
 
 // Looks out for a place's landmark as a run's events go by, so that they needn't be kept.

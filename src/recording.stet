@@ -2,6 +2,7 @@
 import cores
 import io
 import queue { Queue, Request, Response }
+import ./clips { Clip }
 import ./drafts { Draft }
 import ./interrupts
 import ./mixer { Mixer, bytes_per_step }
@@ -40,7 +41,7 @@ pub fn write(playback: Playback, file: Draft, section_steps: Size = steps_per_se
     cores.each(2 + min(cores.count(), max_renderers), core => match core {
       0 => scout(playback, section_steps)
       1 => keep_syncing(file)
-      else => render_sections(file)
+      else => render_sections(file, 0)
     })
 
     steps = Outcome.steps()
@@ -54,7 +55,31 @@ pub fn write(playback: Playback, file: Draft, section_steps: Size = steps_per_se
 // `steps` has to come from an earlier run of the same playback.
 pub fn write_in_order<E>(playback: Playback, steps: Int, add: fn([u8]) fails E) {
   add(wav.header(steps * samples_per_step))
+  render_in_order(playback, add)
+}
 
+// Records a clip on several cores, as `write` does a whole run. Its log has been printed already.
+pub fn write_clip(clip: Clip, file: Draft, section_steps: Size = steps_per_section) {
+  with Sections = Queue<Playback>.new(max_renderers),
+      Unsynced = Queue<()>.new(1),
+      Outcome = Results {} {
+    cores.each(2 + min(cores.count(), max_renderers), core => match core {
+      0 => scout_clip(clip.playback, section_steps)
+      1 => keep_syncing(file)
+      else => render_sections(file, clip.from())
+    })
+
+    file.resize(offset_of(Outcome.steps()))
+    file.write_at(0, clip.header())
+  }
+}
+
+pub fn write_clip_in_order<E>(clip: Clip, add: fn([u8]) fails E) {
+  add(clip.header())
+  render_in_order(clip.playback, add)
+}
+
+fn render_in_order<E>(playback: Playback, add: fn([u8]) fails E) {
   var renderer = Renderer(playback), buffer = [u8(0); bytes_per_batch]
   while not renderer.is_finished() {
     interrupts.check()
@@ -96,14 +121,30 @@ fn scout(playback: Playback, section_steps: Size) {
     reporter.run(section_steps)
   }
 
-  Outcome.set_steps(reporter.playback.steps)
+  finish_scouting(reporter.playback.steps)
+}
+
+fn scout_clip(take playback: Playback, section_steps: Size) {
+  first = playback.steps
+  while playback.ending() is none and not Outcome.has_failed() {
+    section = playback.section(section_steps)
+    _ = queue.put(sections, section)
+    clips.skip_to(edit playback, section.max_steps)
+  }
+
+  finish_scouting(playback.steps - first)
+}
+
+fn finish_scouting(steps: Size) {
+  Outcome.set_steps(steps)
   queue.close(sections)
   queue.close(unsynced)
 }
 
-fn render_sections(file: Draft) {
+// The file's sound begins at the step `first`.
+fn render_sections(file: Draft, first: Size) {
   while take queue.pop(sections) is :ok(section) {
-    write_section(section, file) catch e { Outcome.set_failure(e) }
+    write_section(section, file, first) catch e { Outcome.set_failure(e) }
     _ = queue.try_put(unsynced, ())
   }
 }
@@ -115,8 +156,8 @@ fn keep_syncing(file: Draft) {
   }
 }
 
-fn write_section(take section: Playback, file: Draft) {
-  var writer = PieceWriter(offset_of(section.steps), room: bytes_per_batch)
+fn write_section(take section: Playback, file: Draft, first: Size) {
+  var writer = PieceWriter(offset_of(section.steps - first), room: bytes_per_batch)
   var renderer = Renderer(section)
   while not renderer.is_finished() { writer.add(file, (edit room) => renderer.render(edit room)) }
   writer.finish(file)

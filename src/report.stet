@@ -1,6 +1,8 @@
 // The log of starts, resets and presses, and the account of where the charge went.
 import io
+import ./clips { Clip }
 import ./interrupts
+import ./places { Finder, Place }
 import ./playback { Ending, Event, Playback }
 import ./supply { Part, Supply }
 import ./units { Microvolts, step_micros, steps_per_second }
@@ -9,9 +11,10 @@ const bytes_per_piece = 1 << 14
 
 pub data LostLog { cause: io.Error }
 
-// Plays a playback, and prints its log as it goes.
+// Plays a playback, and prints its log as it goes. It also finds any places that it's given.
 pub type Reporter {
   pub readonly playback: Playback,
+  pub readonly finders: List<Finder>,
   log: EventLog = EventLog {},
   pub readonly is_finished: Bool = false,
 }
@@ -22,10 +25,10 @@ pub type Reporter {
       and @playback.max_steps == old @playback.max_steps
   }
 
-pub fn Reporter.new(take playback: Playback) -> Reporter {
+pub fn Reporter.new(take playback: Playback, places: [Place] = []) -> Reporter {
   proved require playback.steps == 0
 
-  Reporter { playback }
+  Reporter { playback, finders: places.map(place => Finder(place)) }
 }
 
 pub fn Reporter.has_reader(self) -> Bool { not @log.is_closed }
@@ -49,13 +52,21 @@ pub fn Reporter.run(edit self, steps: Size = 1 << 16) {
   interrupts.check()
   end = @playback.steps + steps
   while @playback.steps < end and @playback.ending() is none {
-    @log.add_all(@playback.watch(end - @playback.steps))
+    events = @playback.watch(end - @playback.steps)
+    @log.add_all(events)
+    for edit finder in @finders { finder.add_all(events) }
     if @log.text.size >= bytes_per_piece { @log.print() }
   }
 
   ending = @playback.ending() else return
   @log.finish(@playback.steps, ending, @playback.toy.supply)
   @is_finished = true
+}
+
+pub fn Reporter.describe_clip(edit self, clip: Clip) {
+  require @is_finished
+
+  @log.describe_clip(clip)
 }
 
 // `text` has the lines that haven't been printed yet.
@@ -104,8 +115,17 @@ fn EventLog.add(edit self, event: Event) {
 
 fn EventLog.finish(edit self, steps: Size, ending: Ending, supply: Supply) {
   begin_line(edit @text, steps)
-  @text.extend("end    {describe(ending)}, after {@resets.with_noun("reset", "resets")}\n")
+  @text.extend("end    {describe(ending)}, after {count_of_resets(@resets)}\n")
   @text.extend(account(supply))
+  @print()
+}
+
+fn EventLog.describe_clip(edit self, clip: Clip) {
+  @text.extend("\nClip from ")
+  add_seconds(edit @text, clip.from())
+  @text.extend(" to ")
+  add_seconds(edit @text, clip.to())
+  @text.extend(", with {count_of_resets(clip.resets)}\n")
   @print()
 }
 
@@ -137,6 +157,8 @@ table describe(ending: Ending) -> Str {
   :asleep      => "the toy is asleep"
   :out_of_time => "time is up"
 }
+
+fn count_of_resets(count: Int) -> Text { count.with_noun("reset", "resets") }
 
 fn account(supply: Supply) -> Text {
   var text = "\nCharge, in picocoulombs\n"

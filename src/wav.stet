@@ -7,7 +7,10 @@ pub const header_bytes = 44
 // The part of the header that's counted in the file's 32-bit size.
 const counted_header_bytes = 36
 
-pub const max_samples = ((1 << 32) - 1 - counted_header_bytes) / bytes_per_sample
+// The most bytes that can follow the header.
+pub const room = (1 << 32) - 1 - counted_header_bytes
+
+pub const max_samples = room / bytes_per_sample
 pub type SampleCount = Int where 0 <= it <= max_samples
 
 pub fn header(sample_count: SampleCount) -> List<u8> {
