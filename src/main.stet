@@ -54,9 +54,11 @@ data Options {
   length: Seconds?,  // stop after this long, even if the toy is still going
   from: Place?,  // save a clip that begins here, as in 2.5, start:3 or reset:1-10
   to: Place?,  // save a clip that stops here, as in reset:last+0.25 or end
+  markers: Bool,  // save a clip with its starts, resets and presses marked
 }
   where reset_below < restart_at, "--reset-below has to be less than --restart-at",
-    out is not none or (from is none and to is none), "--from and --to need -o"
+    out is not none or (from is none and to is none and not markers),
+    "--from, --to and --markers need -o"
 
 Options is cli.Cli {
   tune as "TUNE",
@@ -100,7 +102,7 @@ fn Options.playback(self, take tune: Tune) -> Playback {
   // Only a WAV file's size can cut the time short, and not even that for a clip.
   spec asked = @length.map(length => steps_in(length)) else Size.largest()
   claim if succeeds {
-    is_whole_sound = @out is not none and @from is none and @to is none
+    is_whole_sound = @out is not none and @from is none and @to is none and not @markers
     result.max_steps == if is_whole_sound { min(asked, recording.max_steps) } else { asked }
   }
 
@@ -121,7 +123,7 @@ fn Options.max_steps(self) -> Size {
   if @out is none or @wants_clip() { wanted } else { min(wanted, recording.max_steps) }
 }
 
-fn Options.wants_clip(self) -> Bool { @from is not none or @to is not none }
+fn Options.wants_clip(self) -> Bool { @from is not none or @to is not none or @markers }
 
 fn main() -> u8 { interrupts.run(run_command_line) }
 
@@ -210,7 +212,7 @@ fn record_clip(playback: Playback, wav_file: Path, options: Options) -> Clip {
   }
 
   // Its line is printed before the file has its name, so that a lost log leaves the old file.
-  clip = Clip(playback, from, to)
+  clip = Clip(playback, from, to, options.markers)
   saved = drafts.save(wav_file, file => {
     recording.write_clip(clip, file)
     file.sync()

@@ -6,7 +6,7 @@ import tasks
 import unix
 import server/scenarios { CommandResult, read_file, read_file_bytes, run_command }
 import ./plain { PlainToy }
-import ./samples { greedy_tune, largest_jump }
+import ./samples { greedy_tune, largest_jump, markers_in }
 
 fn with_tool(scene: fn()) {
   files = [
@@ -111,6 +111,7 @@ test "a mistake in the command line exits with 2" with scenarios {
     "beep --length -1",
     "beep --from 0",
     "beep --to end",
+    "beep --markers",
     "beep --from reset:0 -o out.wav",
     "beep --to 0.0001 -o out.wav",
     "beep --from 0 -o ./beep",
@@ -397,6 +398,39 @@ fn clip_of(toy: Str, options: Str, line: Str) -> List<u8> {
   read_file_bytes("clip.wav") else panic("it was saved")
 }
 
+// Three of a WAV file's samples.
+fn samples_at(file: [u8], first: Int) -> List<i16> {
+  List.filled_by(3, at => i16.wrap(file.load_le16(44 + 2 * (first + at))))
+}
+
+test "a clip of the first stutters has them marked, but not the reset that it stops at"
+    with scenarios {
+  with_tool(() => {
+    options = "--from reset:1-2 --to reset:3 --markers"
+    file = clip_of(short_loop, options, "Clip from 0.3220 s to 2.8825 s, with 2 resets")
+    expect file.le32(40) == 2 * 122_904 and samples_at(file, 0) == [9465, 9116, 8760]
+    expect markers_in(file)
+      == [(96_000, "reset 1"), (100_008, "start 2"), (110_016, "reset 2"), (114_192, "start 3")]
+  })
+}
+
+test "a clip marks the reset that it begins at, and two events that share a sample" with scenarios {
+  with_tool(() => {
+    options = "--from 1.4695 --to 1.601 --markers"
+    file = clip_of(honking, options, "Clip from 1.4695 s to 1.6010 s, with 1 reset")
+    expect file.le32(40) == 2 * 6312 and samples_at(file, 0) == [560, 538, 516]
+    expect markers_in(file)
+      == [(0, "reset 1"), (1464, "press horn"), (4104, "press horn"), (4104, "start 2")]
+  })
+}
+
+test "a marked clip in which nothing happens has neither chunk" with scenarios {
+  with_tool(() => {
+    line = "Clip from 0.5000 s to 1.0000 s, with 0 resets"
+    expect clip_of(honking, "--from 0.5 --to 1 --markers", line).size == 44 + 48_000
+  })
+}
+
 test "a clip can run from the last start to a little after the last reset" with scenarios {
   with_tool(() => {
     line = "Clip from 40.5250 s to 40.8345 s, with 1 reset"
@@ -432,7 +466,7 @@ test "a clip that can't be found gives the plain log, and leaves the old file" w
   (options, message) = each(
     ("--from reset:4", "reset:4 never happens"),
     ("--from 9 --to start:5-1", "start:5 never happens"),
-    ("--from reset:2 --to start:2", empty),
+    ("--from reset:2 --to start:2 --markers", empty),
     ("--from 4 --to 5", empty),
     ("--to 0", empty),
   )

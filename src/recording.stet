@@ -63,20 +63,23 @@ pub fn write_clip(clip: Clip, file: Draft, section_steps: Size = steps_per_secti
   with Sections = Queue<Playback>.new(max_renderers),
       Unsynced = Queue<()>.new(1),
       Outcome = Results {} {
-    cores.each(2 + min(cores.count(), max_renderers), core => match core {
-      0 => scout_clip(clip.playback, section_steps)
+    cores.each(3 + min(cores.count(), max_renderers), core => match core {
+      0 => scout_clip(clip, section_steps)
       1 => keep_syncing(file)
+      2 => write_markers(clip, file)
       else => render_sections(file, clip.from())
     })
 
-    file.resize(offset_of(Outcome.steps()))
+    file.resize(offset_of(Outcome.steps()) + clip.contents.markers.size())
     file.write_at(0, clip.header())
   }
 }
 
 pub fn write_clip_in_order<E>(clip: Clip, add: fn([u8]) fails E) {
   add(clip.header())
-  render_in_order(clip.playback, add)
+  render_in_order(clip.replay.playback.section(clip.to - clip.from()), add)
+  clip.write_markers(add, _ => {})
+  clip.write_markers(_ => {}, add)
 }
 
 fn render_in_order<E>(playback: Playback, add: fn([u8]) fails E) {
@@ -124,15 +127,16 @@ fn scout(playback: Playback, section_steps: Size) {
   finish_scouting(reporter.playback.steps)
 }
 
-fn scout_clip(take playback: Playback, section_steps: Size) {
-  first = playback.steps
-  while playback.ending() is none and not Outcome.has_failed() {
-    section = playback.section(section_steps)
-    _ = queue.put(sections, section)
-    clips.skip_to(edit playback, section.max_steps)
+fn scout_clip(clip: Clip, section_steps: Size) {
+  var replay = copy clip.replay
+  for first in clip.from()..clip.to by section_steps {
+    if Outcome.has_failed() { break }
+
+    replay.skip_to(first)
+    _ = queue.put(sections, replay.playback.section(min(section_steps, clip.to - first)))
   }
 
-  finish_scouting(playback.steps - first)
+  finish_scouting(clip.to - clip.from())
 }
 
 fn finish_scouting(steps: Size) {
@@ -146,6 +150,23 @@ fn render_sections(file: Draft, first: Size) {
   while take queue.pop(sections) is :ok(section) {
     write_section(section, file, first) catch e { Outcome.set_failure(e) }
     _ = queue.try_put(unsynced, ())
+  }
+}
+
+fn write_markers(clip: Clip, file: Draft) {
+  var cues_at = offset_of(clip.to - clip.from())
+  var labels_at = cues_at + clip.contents.markers.cue_chunk_size()
+  clip.write_markers(
+    cues => {
+      file.write_at(cues_at, cues)
+      cues_at += cues.size
+    },
+    labels => {
+      file.write_at(labels_at, labels)
+      labels_at += labels.size
+    },
+  ) catch io.Error(e) {
+    Outcome.set_failure(e)
   }
 }
 

@@ -34,6 +34,40 @@ test "sections that are recorded at once make the same file as one core does" (s
   expect_sections_to_join(Playback(toy, schedule, Sim.below(2000)), 20 + Int(size))
 }
 
+test "a clip has the whole recording's samples, and is the same on one core or several" (
+  size: u8,
+  is_marked: Bool,
+) with scenarios {
+  (toy, _) = any_twins()
+  schedule = Schedule([Press { button: "a", at: 0.01, period: 0.025 }], toy.rom.tune)
+  playback = Playback(toy, schedule, 1 + Sim.below(1000))
+  whole = recorded_in_order(playback)[44..]
+  length = whole.size / 48
+  if length == 0 { return }
+
+  from = Sim.below(length)
+  to = length - Sim.below(length - from)
+  clip = Clip(playback, from, to, is_marked)
+  var in_order = List<u8>()
+  write_clip_in_order(clip, piece => in_order.extend(piece))
+  expect in_order[44..][..in_order.load_le32(40)] == whole[48 * from..48 * to]
+
+  scenarios.run(
+    () => {
+      write_clip(clip, Draft { file: io.open_to_write("out.wav") }, 20 + Int(size)) catch _ {
+        return 1
+      }
+
+      0
+    },
+    autostart: false,
+    scene: () => {
+      expect run_command("STET_CORES=4").exit_code == 0
+      expect read_file_bytes("out.wav") == in_order
+    },
+  )
+}
+
 test "long silences read back as zeros, even at the end" with scenarios {
   toy = toy_with("play A4:0.1 -:1 A4:0.1 -:7 A4:0.1 -:9", strong)
   playback = Playback(toy, Schedule([], toy.rom.tune), 15_000)

@@ -124,8 +124,8 @@ fn EventLog.describe_clip(edit self, clip: Clip) {
   @text.extend("\nClip from ")
   add_seconds(edit @text, clip.from())
   @text.extend(" to ")
-  add_seconds(edit @text, clip.to())
-  @text.extend(", with {count_of_resets(clip.resets)}\n")
+  add_seconds(edit @text, clip.to)
+  @text.extend(", with {count_of_resets(clip.contents.resets)}\n")
   @print()
 }
 
