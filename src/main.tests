@@ -205,22 +205,27 @@ test "a repeating press wears the battery out" with scenarios {
   })
 }
 
+// Saving has the same rules for a whole sound and for a clip.
+const whole_or_clip = ["", "--from 0.01 --markers"]
+
 test "the sound is saved even if nobody reads the log" with scenarios {
+  part = each(whole_or_clip)
   with_tool(() => {
-    process = scenarios.start_command("beep -o unread.wav")
+    process = scenarios.start_command("beep {part} -o unread.wav")
     process.close_output()
     expect process.wait_for_exit(1m) == 0
-    expect run_command("beep -o read.wav").exit_code == 0
+    expect run_command("beep {part} -o read.wav").exit_code == 0
     expect read_file_bytes("unread.wav") == read_file_bytes("read.wav")
   })
 }
 
 test "the log is whole even if the sound can't be saved" with scenarios {
+  part = each(whole_or_clip)
   with_tool(() => {
     log = run_command("greedy --capacity 0.03").stdout
     scenarios.set_disk_fault(:full)
     for out in ["out.wav", "missing/out.wav"] {
-      result = run_command("greedy --capacity 0.03 -o {out}")
+      result = run_command("greedy --capacity 0.03 {part} -o {out}")
       expect result.exit_code == 3 and result.stdout == log
     }
   })
@@ -229,19 +234,21 @@ test "the log is whole even if the sound can't be saved" with scenarios {
 test "any unusable output exits with 3, and gives the whole log" with scenarios {
   obstacle = each("missing/folder", "beep/folder", "locked", "circle", "a".repeat(300))
   out = obstacle + each("", "/", "/out.wav")
+  part = each(whole_or_clip)
   with_tool(() => {
     scenarios.main_host().edit_disk(disk => disk.denied = ["locked", "locked/out.wav"])
     file_details.make_symlink("circle", "circle")
-    result = run_command("beep -o {out}")
+    result = run_command("beep {part} -o {out}")
     expect result.exit_code == 3 and result.stderr.starts_with("droop: the sound wasn't saved")
     expect result.stdout == run_command("beep").stdout
   })
 }
 
 test "the sound is saved whole or not at all, whatever fails" with scenarios {
+  part = each(whole_or_clip)
   with_tool(() => {
     scenarios.write_file("out.wav", "old")
-    scenarios.check_all_or_nothing("beep -o out.wav")
+    scenarios.check_all_or_nothing("beep {part} -o out.wav")
   })
 }
 
@@ -249,12 +256,13 @@ test "a signal at any moment leaves the old sound or the whole new one, and noth
     with scenarios {
   signal: unix.SignalKind = each(:int, :term, :hup)
   (out, delay) = (each("sounds/out.wav", "link.wav"), 1ms * each(0..20))
+  part = each(whole_or_clip)
   with_tool(() => {
-    expect run_command("beep -o whole.wav").exit_code == 0
+    expect run_command("beep {part} -o whole.wav").exit_code == 0
     scenarios.write_file("sounds/out.wav", "old")
     file_details.make_symlink("sounds/out.wav", "link.wav")
 
-    process = scenarios.start_command("beep -o {out}")
+    process = scenarios.start_command("beep {part} -o {out}")
     _ = tasks.sleep(delay)
     process.signal(signal)
     exit_code = process.wait_for_exit(1s)

@@ -7,7 +7,8 @@ mkdir sounds
 echo old > sounds/out.wav
 ln -s sounds/out.wav link.wav
 
-for out in sounds/out.wav link.wav; do
+clip='--length 20000 --markers'
+for out in sounds/out.wav link.wav "sounds/out.wav $clip" "link.wav $clip"; do
   "$PROGRAM" "$tune" --capacity 3000 -o $out > log 2> err &
   recorder=$!
 
