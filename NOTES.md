@@ -62,6 +62,7 @@ None.
 - If neither of a clip's places ever happens, the error names `--from`'s.
 - A clip's line is printed once its file is written, just before that takes the old one's place. So
   a write that fails leaves no clip line, and a clip line that can't be printed leaves the old file.
+  By way of a symbolic link, the line comes after the save, and the new file stays if it's lost.
 - A clip that exactly fills a WAV file gets no warning.
 - Markers that share a sample stay separate. Their ids count from 1 in each file.
 - Apart from saving its own sound, a clip takes at most about three times as long as the log alone.

@@ -220,10 +220,9 @@ fn record_clip(playback: Playback, wav_file: Path, options: Options) -> Clip {
   })
 
   if saved is none {
-    io.save_with(wav_file, add => {
-      recording.write_clip_in_order(clip, add)
-      reporter.describe_clip(clip)
-    })
+    // This holds back the last bytes until it ends, so only then is the line known to be true.
+    io.save_with(wav_file, add => recording.write_clip_in_order(clip, add))
+    as_cleanup(() => reporter.describe_clip(clip))
   }
 
   clip

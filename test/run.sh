@@ -73,8 +73,8 @@ test "$(ls -A | grep again)" = again.wav
 # So does a clip's, even if only its markers don't fit, and then there's no clip line.
 printf 'sleep\nbutton b\nsleep\n' > silent.tune
 for out in again.wav link.wav; do
-  expect_exit 3 bash -c 'set -o pipefail; (trap "" XFSZ; ulimit -f 1000; "$@") | cat' bash \
-    "$PROGRAM" silent.tune --press b@0+0.001 --length 10 --markers -o $out
+  expect_exit 3 bash -c 'set -o pipefail; (trap "" XFSZ; ulimit -f 10; "$@") | cat' bash \
+    "$PROGRAM" silent.tune --press b@0+0.001 --length 0.1 --markers -o $out
   tail -n 1 out | grep -q 'at the start'
   cmp carousel.wav $out
 done
@@ -85,14 +85,12 @@ expect_text err 'the log is incomplete'
 test -z "$(ls -A | grep unlogged)"
 
 # That goes for a clip's line too. Here the log's file has room for all but that.
-for out in again.wav link.wav; do
-  head -c $((2048 - $("$PROGRAM" silent.tune | wc -c))) /dev/zero > cramped
-  expect_exit 3 bash -c 'trap "" XFSZ; ulimit -f 2; "$@" >> cramped' bash \
-    "$PROGRAM" silent.tune --to 0.001 -o $out
-  expect_text err 'the log is incomplete'
-  expect_text cramped 'at the start'
-  cmp carousel.wav $out
-done
+head -c $((2048 - $("$PROGRAM" silent.tune | wc -c))) /dev/zero > cramped
+expect_exit 3 bash -c 'trap "" XFSZ; ulimit -f 2; "$@" >> cramped' bash \
+  "$PROGRAM" silent.tune --to 0.001 -o again.wav
+expect_text err 'the log is incomplete'
+expect_text cramped 'at the start'
+cmp carousel.wav again.wav
 
 expect_exit 0 "$PROGRAM" "$tunes/raygun.tune" --press fire@1+9 --press siren@4+9 --cross 0:5
 expect_text out 'press  siren'
