@@ -85,6 +85,24 @@ pub proof fn events_obey_the_thresholds(start: Model, steps: Size) {
   }
 }
 
+// The events that a run gains between two steps are just those whose times are between them.
+pub proof fn events_keep_their_times(start: Model, from: Size, to: Size) {
+  spec (before, all) = (start.after(from).events, start.after(to).events)
+
+  require start.events.is_empty(), from <= to
+  decreases to
+
+  claim before.is_prefix_of(all)
+  claim every at, event in all {
+    event.step < to and (event.step < from) == (at < before.size)
+  }
+
+  if to > 0 {
+    events_keep_their_times(start, min(from, to - 1), to - 1)
+    presses_keep_their_time(start.after(to - 1), to - 1)
+  }
+}
+
 spec fn Event.obeys(self, thresholds: Thresholds) -> Bool {
   match @kind {
     :start(voltage) => voltage >= thresholds.high
@@ -93,6 +111,6 @@ spec fn Event.obeys(self, thresholds: Thresholds) -> Bool {
   }
 }
 
-spec fn starts_in(events: [Event]) -> Int { events.count(event => event.kind is :start(_)) }
+pub spec fn starts_in(events: [Event]) -> Int { events.count(event => event.kind is :start(_)) }
 
 pub spec fn resets_in(events: [Event]) -> Int { events.count(event => event.kind is :reset(_)) }

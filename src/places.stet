@@ -68,15 +68,53 @@ pub fn end() -> Place { Place { landmark: :end, spelling: "end" } }
 pub data NeverHappens { name: Text }
 
 // Looks out for a place's landmark as a run's events go by, so that they needn't be kept.
-pub type Finder { pub readonly place: Place, count: Int = 0, found: Size? = none }
+pub type Finder {
+  pub readonly place: Place,
+  count: Int = 0,
+  found: Size? = none,
+  pub readonly events: ProofOnly<List<Event>> = proof_only([]),
+}
+  claim if @place.landmark is :nth(switch, _) { @count == times_of(switch, @events).size }
+  claim if @place.landmark is :nth(_, _) | :last(_) {
+    @found == @place.landmark.step_in(@events, 0)
+  }
+  claim every method { @place == old @place }
+
+spec fn times_of(switch: Switch, events: [Event]) -> [Size] {
+  match switch {
+    :start => events.filter(event => event.kind is :start(_)).map(event => event.step)
+    :reset => events.filter(event => event.kind is :reset(_)).map(event => event.step)
+  }
+}
+
+// When it happens, if it does, in a run with these events and this length.
+spec fn Landmark.step_in(self, events: [Event], length: Size) -> Size? {
+  match self {
+    :beginning => 0
+    :nth(switch, number) => times_of(switch, events).get(number - 1)
+    :last(switch) => times_of(switch, events).last()
+    :end => length
+  }
+}
+
+// Whether this is its step in such a run.
+pub spec fn Place.is_at(self, step: Int, events: [Event], length: Size) -> Bool {
+  @landmark.step_in(events, length) is some(landmark)
+    and step == min(max(landmark + @offset, 0), length)
+}
 
 pub fn Finder.new(take place: Place) -> Finder { Finder { place } }
 
 pub fn Finder.add_all(edit self, events: [Event]) {
+  claim @events == old @events + events
+
   for event in events { @add(event) }
 }
 
 fn Finder.add(edit self, event: Event) {
+  claim @events == old @events + [event]
+
+  @events = proof_only(@events + [event])
   match @place.landmark {
     :nth(switch, number) if is_a(switch, event) => {
       @count += 1
@@ -89,6 +127,9 @@ fn Finder.add(edit self, event: Event) {
 
 // The place's step, once it has had all the events of a run of this length.
 pub fn Finder.step(self, length: Size) -> Size {
+  claim fails == (@place.landmark.step_in(@events, length) is none)
+  claim if succeeds { @place.is_at(result, @events, length) }
+
   landmark = match @place.landmark {
     :beginning => 0
     :end => length

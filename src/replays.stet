@@ -1,6 +1,6 @@
 // Plays a run again, without its log, for the markers that its starts, resets and presses get.
 import ./interrupts
-import ./playback { Event, Playback }
+import ./playback { Event, Playback, resets_in, starts_in }
 
 // A replay looks for a signal at least this often.
 const steps_per_batch = 1 << 16
@@ -18,7 +18,21 @@ pub fn Label.name(self) -> Text {
   }
 }
 
+// Whether it's the marker for the event at this place in a run's list.
+pub spec fn Marker.marks(self, events: [Event], at: Int) -> Bool {
+  0 <= at < events.size and @step == events[at].step and match events[at].kind {
+    :start(_) => @label is :start(number) and number == starts_in(events[..at]) + 1
+    :reset(_) => @label is :reset(number) and number == resets_in(events[..at]) + 1
+    :press(button, _) => @label == :press(button)
+  }
+}
+
 pub type Replay { pub readonly playback: Playback, starts: Int = 0, resets: Int = 0 }
+  claim @starts == starts_in(@playback.events()) and @resets == resets_in(@playback.events())
+  claim every method {
+    identical(@playback.start, old @playback.start)
+      and @playback.max_steps == old @playback.max_steps
+  }
 
 pub fn Replay.new(take playback: Playback) -> Replay {
   proved require playback.steps == 0
@@ -28,6 +42,8 @@ pub fn Replay.new(take playback: Playback) -> Replay {
 
 // Plays on to a step that the run reaches.
 pub fn Replay.skip_to(edit self, step: Size) {
+  claim if succeeds { @playback.steps == max(step, old @playback.steps) }
+
   while @playback.steps < step { _ = @play_toward(step) }
 }
 
@@ -35,9 +51,22 @@ pub fn Replay.skip_to(edit self, step: Size) {
 pub fn Replay.play_toward(edit self, step: Size) -> List<Marker> {
   require @playback.steps < step, @playback.ending() is none
 
+  spec passed = (old @playback).events()
+  claim old @playback.steps <= @playback.steps <= step
+  claim if succeeds {
+    @playback.events().size == passed.size + result.size
+      and every at, marker in result { marker.marks(@playback.events(), passed.size + at) }
+  }
+
   interrupts.check()
   var markers = List<Marker>()
-  for event in take @playback.watch(min(step - @playback.steps, steps_per_batch)) {
+  events = @playback.watch(min(step - @playback.steps, steps_per_batch))
+  spec all = @playback.events()
+  for event in take events {
+    invariant @starts == starts_in(all[..passed.size + markers.size])
+    invariant @resets == resets_in(all[..passed.size + markers.size])
+    invariant every at, marker in markers { marker.marks(all, passed.size + at) }
+
     label: Label = match take event.kind {
       :start(_) => {
         @starts += 1

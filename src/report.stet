@@ -20,9 +20,12 @@ pub type Reporter {
 }
   // The log has been given every event, once and in order.
   claim @log.events == @playback.events()
+  claim every finder in @finders { finder.events == @playback.events() }
   claim every method {
     identical(@playback.start, old @playback.start)
       and @playback.max_steps == old @playback.max_steps
+      and @finders.size == old @finders.size
+      and every at, finder in @finders { finder.place == (old @finders)[at].place }
   }
 
 pub fn Reporter.new(take playback: Playback, places: [Place] = []) -> Reporter {

@@ -55,6 +55,15 @@ proof fn pressing_switches_nothing(model: Model, step: Size) {
     and resets_in(events) == resets_in(model.events)
 }
 
+proof fn presses_keep_their_time(model: Model, step: Size) {
+  spec events = model.pressed(step).events
+
+  decreases model.schedule.backlog(step)
+
+  claim model.events.is_prefix_of(events)
+  claim every at in model.events.size..events.size { events[at].step == step }
+}
+
 // Whether these begin with the sounds of its steps from `first` on, as far as there's room.
 spec fn Playback.has_recorded(self, sounds: [Sound], first: Int) -> Bool {
   every at in 0..min(@steps - first, sounds.size) { sounds[at] == @start.sound_of(first + at) }
