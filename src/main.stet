@@ -17,6 +17,7 @@ import ./supply { Supply }
 import ./toy { Toy }
 import ./tune { Tune }
 import ./units { Seconds, Thousandths, steps_in }
+import ./wav
 
 // The ending and the account in the log are those of the toy that the options describe, which still
 // has the tune and the starting charge that it was made with.
@@ -201,9 +202,27 @@ fn record_clip(playback: Playback, wav_file: Path, options: Options) -> Clip {
   claim before drafts.save(path, _) { identical(path, wav_file) }
   claim before io.save_with(path) { identical(path, wav_file) }
 
+  // The clip is of the toy in the log, between the places that were asked for.
+  claim before Clip.new(replayed, from, to, is_marked, room) {
+    identical(replayed, playback)
+      and is_marked == options.markers
+      and room == wav.room
+      and any report.EventLog.finish(_, length, _, _) returned _ {
+        events = playback.start.after(length).events
+        (if options.from is some(place) { place.is_at(from, events, length) } else { from == 0 })
+          and if options.to is some(place) { place.is_at(to, events, length) } else { to == length }
+      }
+  }
+
   edges = [options.from else places.beginning(), options.to else places.end()]
   var reporter = Reporter(playback, edges)
-  while not reporter.is_finished { reporter.run() }
+  while not reporter.is_finished {
+    invariant if reporter.is_finished {
+      any report.EventLog.finish(_, length, _, _) returned _ { length == reporter.playback.steps }
+    }
+
+    reporter.run()
+  }
 
   from = reporter.finders[0].step(reporter.playback.steps)
   to = reporter.finders[1].step(reporter.playback.steps)

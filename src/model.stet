@@ -103,6 +103,19 @@ pub proof fn events_keep_their_times(start: Model, from: Size, to: Size) {
   }
 }
 
+pub proof fn events_are_in_order(start: Model, steps: Size) {
+  spec events = start.after(steps).events
+
+  require start.events.is_empty()
+
+  claim every at, event in events {
+    every earlier in 0..at { events[earlier].step <= event.step }
+  } by {
+    events_keep_their_times(start, 0, steps)
+    events_keep_their_times(start, event.step + 1, steps)
+  }
+}
+
 spec fn Event.obeys(self, thresholds: Thresholds) -> Bool {
   match @kind {
     :start(voltage) => voltage >= thresholds.high

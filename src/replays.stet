@@ -18,13 +18,17 @@ pub fn Label.name(self) -> Text {
   }
 }
 
-// Whether it's the marker for the event at this place in a run's list.
-pub spec fn Marker.marks(self, events: [Event], at: Int) -> Bool {
-  0 <= at < events.size and @step == events[at].step and match events[at].kind {
-    :start(_) => @label is :start(number) and number == starts_in(events[..at]) + 1
-    :reset(_) => @label is :reset(number) and number == resets_in(events[..at]) + 1
-    :press(button, _) => @label == :press(button)
+// Whether it's the label for the event at this place in a run's list.
+pub spec fn Label.names(self, events: [Event], at: Int) -> Bool {
+  0 <= at < events.size and match events[at].kind {
+    :start(_) => self is :start(number) and number == starts_in(events[..at]) + 1
+    :reset(_) => self is :reset(number) and number == resets_in(events[..at]) + 1
+    :press(button, _) => self == :press(button)
   }
+}
+
+pub spec fn Marker.marks(self, events: [Event], at: Int) -> Bool {
+  @label.names(events, at) and @step == events[at].step
 }
 
 pub type Replay { pub readonly playback: Playback, starts: Int = 0, resets: Int = 0 }

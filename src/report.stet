@@ -45,7 +45,9 @@ pub fn Reporter.run(edit self, steps: Size = 1 << 16) {
       and log.events == (old @playback).start.after(length).events
   }
 
-  claim if succeeds and @is_finished { EventLog.finish returned _ }
+  claim if succeeds and @is_finished {
+    any EventLog.finish(_, length, _, _) returned _ { length == @playback.steps }
+  }
 
   // It stops just where a section of this length does, so sections leave no gap in the sound.
   claim @playback.steps <= old @playback.steps + steps
