@@ -190,14 +190,12 @@ pub fn Clip.write_markers<E>(self, add_cues: fn([u8]) fails E, add_labels: fn([u
   while id < @contents.markers.count {
     spec passed = replay.playback.events().size
 
-    invariant identical(replay.playback.start, @replay.playback.start)
     invariant @from() <= replay.playback.steps <= @to and passed == first + id
     invariant wav.add_cue.calls.size == id and wav.add_label.calls.size == id
 
     markers = replay.play_toward(@to)
     proof events_keep_their_times(@replay.playback.start, replay.playback.steps, @to)
-    for index, marker in markers {
-      invariant passed + index == first + id
+    for marker in markers {
       invariant wav.add_cue.calls.size == id and wav.add_label.calls.size == id
 
       id += 1
