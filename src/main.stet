@@ -230,8 +230,9 @@ fn record_clip(playback: Playback, wav_file: Path, options: Options) -> Clip {
     fail Failure.bad_input("the clip is empty, since --to isn't after --from")
   }
 
-  // Its line is printed before the file has its name, so that a lost log leaves the old file.
   clip = Clip(playback, from, to, options.markers)
+
+  // Its line is printed before the file has its name, so that a lost log leaves the old file.
   saved = drafts.save(wav_file, file => {
     recording.write_clip(clip, file)
     file.sync()

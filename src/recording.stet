@@ -23,6 +23,9 @@ const steps_per_section = 1 << 18
 const steps_per_batch = 256
 const bytes_per_batch = steps_per_batch * bytes_per_step
 
+// This is enough for about 40,000 markers.
+const max_held_label_bytes = 1 << 20
+
 // This many can keep up with the scout.
 const max_renderers = 3
 
@@ -75,11 +78,23 @@ pub fn write_clip(clip: Clip, file: Draft, section_steps: Size = steps_per_secti
   }
 }
 
-pub fn write_clip_in_order<E>(clip: Clip, add: fn([u8]) fails E) {
+pub fn write_clip_in_order<E>(
+  clip: Clip,
+  label_room: Size = max_held_label_bytes,
+  add: fn([u8]) fails E,
+) {
   add(clip.header())
   render_in_order(clip.replay.playback.section(clip.to - clip.from()), add)
-  clip.write_markers(add, _ => {})
-  clip.write_markers(_ => {}, add)
+
+  // The labels have to wait for the last cue. If they're too many to hold, they're played again.
+  if clip.contents.markers.label_bytes <= label_room {
+    var labels = List<u8>()
+    clip.write_markers(add, piece => labels.extend(piece))
+    add(labels)
+  } else {
+    clip.write_markers(add, _ => {})
+    clip.write_markers(_ => {}, add)
+  }
 }
 
 fn render_in_order<E>(playback: Playback, add: fn([u8]) fails E) {
