@@ -487,3 +487,17 @@ test "a clip that can't be found gives the plain log, and leaves the old file" w
     expect read_file("out.wav") == "old"
   })
 }
+
+test "the clips' logs have the checksums that were asked for" with scenarios {
+  (arguments, log_crc): (Text, u32) = each(
+    ("{short_loop} --from reset:1-2 --to reset:3 --markers", 3_232_056_477),
+    ("loop --capacity 0.1 --from start:last --to reset:last+0.25", 3_839_363_662),
+    ("{honking} --from 1.4695 --to 1.601 --markers", 1_766_287_508),
+    ("{honking} --from end-60 --to 99", 1_793_542_369),
+    ("{short_loop} --from reset:4", 467_552_869),
+  )
+
+  with_tool(() => {
+    expect crc.crc32(0, run_command("{arguments} -o clip.wav").stdout) == log_crc
+  })
+}
