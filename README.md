@@ -53,12 +53,49 @@ Charge, in picocoulombs
 | `--press BUTTON@TIME` | | A press, in seconds. `fire@1+9` repeats it every 9. Give as many as you like |
 | `--cross WIRE:WIRE` | | Swaps two of the address wires, 0 to 15. Low ones change the most. Give as many as you like |
 | `--length SECONDS` | | When to stop, if the toy is still going |
+| `--from PLACE` | 0 | Where a clip begins |
+| `--to PLACE` | `end` | Where a clip stops |
+| `--markers` | | Marks a clip's starts, resets and presses |
 
 The sound ends when the battery can never restart the toy, or when the toy is asleep with no press
 to come. It's cut off, with a warning, at the 12.4 hours that a WAV file holds.
 
-The exit code is 1 for a mistake in the tune, 2 for a wrong option or a tune that can't be read, and
-3 if the output couldn't be written.
+The exit code is 1 for a mistake in the tune, 2 for a wrong option, a tune that can't be read or a
+clip that can't be found, and 3 if the output couldn't be written.
+
+## Clips
+Any of `--from`, `--to` and `--markers` saves just a clip of the sound, and needs `-o`.
+
+    # A button cell's first stutters, from ten seconds before the first reset
+    tmp/main tunes/carousel.tune --capacity 150 --from reset:1-10 --to reset:10 --markers -o first.wav
+
+    # One hiccup, from a start to the next
+    tmp/main tunes/carousel.tune --capacity 150 --from start:7000 --to start:7001 -o hiccup.wav
+
+| Place | When it is |
+|-|-|
+| `2.5` | That many seconds after the battery went in |
+| `start:3`, `reset:3` | The log's third start or reset |
+| `start:last`, `reset:last` | Its last one |
+| `end` | Its end line |
+
+All but the first may add or take away seconds, as in `reset:last+0.25` or `end-60`. Seconds have to
+be whole half milliseconds, up to 1,000,000,000. A place before 0 or past the end moves to there.
+
+A clip includes its first moment and not its last, and nothing is faded, so neighboring clips join
+exactly. It may begin at any time, even after 12.4 hours. If it and its markers are too large for a
+WAV file, it's cut off with a warning.
+
+You get the whole log, as you would without `-o`, and `--length` still counts from 0. A last line
+says what the file holds:
+
+    Clip from 5605.7935 s to 5671.3625 s, with 9 resets
+
+If a start or reset never happens, or `--to` isn't after `--from`, you get just the log and an error,
+and any old file is left alone.
+
+Markers are named like `start 3`, `reset 2` and `press horn`, and are numbered through the whole run.
+They're in WAV's standard `cue ` and `adtl` chunks, for sound editors to show.
 
 ## Tunes
 A tune has one command on each line, and `;` starts a comment. The toy plays from the top each time
@@ -94,6 +131,9 @@ Any toy renders in seconds, for as much of its life as a WAV file holds, which i
 `-o`, the log of a toy that draws little can run to days or months, and takes longer in proportion.
 A tune of just `label a` and `jump a` lasts 2.6 days on that cell. Its first 12.4 hours take 5 s,
 and its whole log takes 16 s.
+
+A clip plays the whole log, and then plays the toy again as far as its own end. So a short one takes
+up to about twice as long as the log alone. Even millions of markers need little memory.
 
 Long silences are left as holes in the file, which read as zeros and take no room on most disks. If
 `-o` names a symbolic link, the file is written in full by one core, which is a few times slower.
@@ -141,10 +181,23 @@ the faster loops are proved to give exactly the toy, the sounds and the events t
 - Every decline comes to such an end. How soon is only tested.
 - The ending and the account that are given to the log are those of the toy that was made from the
   options. That has the assembled tune, and the crossings, thresholds, capacitor, battery, presses
-  and length that you asked for, except that `-o` limits the length to what a WAV file holds.
+  and length that you asked for, except that `-o` limits the length to what a WAV file holds, unless
+  it's for a clip.
+
+**Clips**
+- A clip is of the same toy as the log, and the options for it change nothing about that toy.
+- It runs between the steps that its places have among the log's events, unless it's cut off. An
+  unmarked one is cut off at the latest step that fits in a WAV file. A marked one leaves room for the
+  size that's worked out for its markers. That size, and that the cut is no earlier than it has to be,
+  are only tested.
+- Its count of resets is that of the run from its first step to just before its end.
+- Each start, reset and press in that time gets one cue on its own sample and one label, in order and
+  with the right number or button, and nothing else does. Spelling the names, and putting those bytes
+  in the file, is only tested.
 
 **Safety**
-- Playing the toy can't panic. That doesn't cover reading the tune, mixing, the log or the file.
+- Playing the toy can't panic. That doesn't cover reading the tune, mixing, the log, finding a clip
+  or the file.
 - The sound is saved only after the system has said that the output isn't the tune's file.
 
 ## What's only tested
@@ -155,7 +208,8 @@ the faster loops are proved to give exactly the toy, the sounds and the events t
   speaker and the motor together never clip is checked at run time.
 - The chip's, battery's, capacitor's and motor's curves. Those were chosen for their sound, and
   weren't measured from a real toy.
-- Reading tunes and options, how long a press is held, and the WAV file's format.
+- Reading tunes, options and places, how long a press is held, and the WAV file's format.
+- That a clip's file has just the samples that the whole recording has at those times.
 - That several cores write the same file as one does, that its holes stand only for silence, and
   that it's saved whole or not at all, even if a signal stops it.
 - That the faster loops are really used, and that two toys on a button cell render in seconds: the
@@ -167,6 +221,9 @@ src/stretches.stet and src/feed.stet have the faster loops, and src/playback.ste
 the end. In src/recording.stet, one core plays ahead for the log (src/report.stet), while others
 play its sections again, mix them (src/mixer.stet) and write them (src/pieces.stet and
 src/drafts.stet).
+
+For a clip, the log comes first, and finds its places (src/places.stet). Then src/clips.stet plays the
+toy again (src/replays.stet), to see how much fits and to make the markers.
 
 src/model.stet says what a whole run means, for the claims, and src/proofs/ has their lemmas.
 
