@@ -1,7 +1,12 @@
 # Notes
 
 ## Open questions
-None.
+- What should `--precharge` do if it needs more charge than the battery holds? The ticket has the
+  capacitor at that voltage "whatever its size", with the charge taken from the battery. But
+  `--capacitor 1000000 --precharge 4.5` needs 4.5 coulombs, and the default battery has 2.52, so that
+  would break rule 1. For now it's a wrong option, with exit code 2, no log and an error that names
+  `--precharge`. The other choice is to give all that there is, and begin at a lower voltage than was
+  asked for.
 
 ## Rules that must always hold
 1. Every unit of charge that the battery began with is in the battery, in the capacitor or on the
@@ -22,9 +27,16 @@ None.
 11. Every start, reset and press in a marked clip has one marker, on its own sample, and there are
     no others.
 12. Asking for a clip never changes what the toy does.
+13. The precharge is given only at time 0, and never again at a restart.
+14. `--precharge 0` gives the same log and sound as leaving it out, and neither is slowed by the option.
 
 ## Other rules
-- The sound begins as the battery goes in, with the capacitor empty, so the first note swoops up.
+- The sound begins as the battery goes in. Without `--precharge` the capacitor is empty then, so the
+  first note swoops up.
+- A precharge may take all of the battery's charge. The log's "at the start" is what the battery held
+  before giving it.
+- The battery tops the capacitor up before the voltage is first measured, as in any other step. So a
+  start at 0 may show more than the precharge.
 - The thresholds are tested every half millisecond. A voltage exactly on one counts as enough.
 - A note that's cut off dies away over half a millisecond. After a reset, a press or `sleep`, its
   wave holds its place meanwhile. If a press starts a new note within that time, the new one takes
