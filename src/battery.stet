@@ -51,6 +51,20 @@ pub fn Battery.new(condition: Condition) -> Battery {
   }
 }
 
+// The same battery after it has given this much, from either store, and then had a long rest.
+pub fn Battery.rested_after(self, given: Picocoulombs) -> Battery {
+  require given <= @total
+
+  claim result.charge() == @charge() - given
+  claim result.is_rested()
+
+  total = @total - given
+  Battery { ..self, total, ready: total / parts }
+}
+
+// Whether more rest would change nothing.
+pub spec fn Battery.is_rested(self) -> Bool { identical(@after_seeping(), self) }
+
 pub fn Battery.charge(self) -> Picocoulombs { @total }
 
 // The ready charges that give the same voltage and resistance as now: from the first, up to but not

@@ -28,3 +28,11 @@ test "a rest brings the voltage all the way back, with no new charge" {
   expect battery.rested_voltage() == 4_250_000
   expect battery.charge() == 2_700_000_000_000
 }
+
+test "skipping a rest leaves just the battery that a long one does" {
+  given = each(0, 1, 47_000, 123_456_789_003, 900_000_000_000)
+  var battery = one_milliamp_hour(full)
+  expect battery.give(given) == given
+  for _ in 0..60 * 2000 { battery.seep() }
+  expect one_milliamp_hour(full).rested_after(given) == battery
+}

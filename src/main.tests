@@ -289,6 +289,7 @@ test "the log for any options has the plain model's events, end and account" (cr
     Thresholds { low: low * 1000, high: high * 1000 },
     Condition { capacity, fill: percent * 10_000, fresh_resistance: ohms },
     microfarads,
+    0,
   )
   var switches = List<(Int, Bool, Int)>(), step = 0, ending = "time is up"
   loop {

@@ -13,7 +13,7 @@ pub data PlainToy {
   microfarads: Int,
   ready: Int,
   reserve: Int,
-  capacitor: Int = 0,
+  capacitor: Int,
   bills: [Int; 4] = [0; 4],
   chip: PlainChip = PlainChip {},
   is_on: Bool = false,
@@ -31,9 +31,12 @@ pub fn PlainToy.new(
   thresholds: Thresholds,
   condition: Condition,
   microfarads: Int,
+  precharge: Int,
 ) -> PlainToy {
-  ready = condition.capacity * 900 * condition.fill
-  PlainToy { rom, thresholds, condition, microfarads, ready, reserve: 3 * ready }
+  capacitor = microfarads * precharge
+  left = condition.capacity * 3600 * condition.fill - capacitor
+  ready = left / 4
+  PlainToy { rom, thresholds, condition, microfarads, ready, reserve: left - ready, capacitor }
 }
 
 pub fn PlainToy.is_dead(self) -> Bool {

@@ -46,8 +46,15 @@ pub fn any_twins() -> (Toy, PlainToy) {
     fresh_resistance: sim.one_of([1, 8, 1 + Sim.below(100), 1000]),
   }
 
-  toy = Toy(rom, thresholds, Supply(Battery(condition), microfarads))
-  (toy, PlainToy(rom, thresholds, condition, microfarads))
+  most = min(Battery(condition).charge() / microfarads, 4_500_000)
+  precharge = if Sim.below(2) == 0 {
+    0
+  } else {
+    sim.one_of([most, min(high, most), Sim.below(most + 1)])
+  }
+
+  toy = Toy(rom, thresholds, Supply(Battery(condition), microfarads, precharge))
+  (toy, PlainToy(rom, thresholds, condition, microfarads, precharge))
 }
 
 fn any_lines() -> Text { List.filled_by(Sim.below(9), _ => any_line()).join("\n") }

@@ -25,7 +25,7 @@ pub type Supply {
   pub readonly microfarads: Microfarads,
   pub readonly initial: Picocoulombs,
   pub readonly battery: Battery,
-  pub readonly capacitor: Picocoulombs = 0,
+  pub readonly capacitor: Picocoulombs,
   bills: [Picocoulombs; 4] = [0; 4],
   // A little more than 1 / `microfarads`, in 2^64ths.
   per_microfarad: u64,
@@ -38,17 +38,23 @@ pub type Supply {
   claim Int(@per_microfarad) == Int(u64.max_value()) / @microfarads + 1
   claim @inflow.is_right_for(@battery, @microfarads)
 
-// Returns the supply at the moment the battery is put in, when the capacitor is still empty.
-pub fn Supply.new(battery: Battery, microfarads: Microfarads) -> Supply {
+// Returns the supply at time 0, with the precharge given and the battery rested.
+pub fn Supply.new(battery: Battery, microfarads: Microfarads, precharge: Microvolts = 0) -> Supply {
+  require precharge * microfarads <= battery.charge()
+
   claim result.initial == battery.charge()
   claim every part: Part { result.drawn_by(part) == 0 }
+  claim result.voltage() == precharge and result.battery.is_rested()
 
+  capacitor = precharge * microfarads
+  rested = battery.rested_after(capacitor)
   Supply {
     microfarads,
     initial: battery.charge(),
-    battery,
+    battery: rested,
+    capacitor,
     per_microfarad: u64.max_value() / u64(microfarads) + 1,
-    inflow: Inflow(battery, microfarads),
+    inflow: Inflow(rested, microfarads),
   }
 }
 

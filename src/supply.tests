@@ -61,3 +61,11 @@ test "the books balance after any loads" (
   drawn = Part.all.sum(part => supply.drawn_by(part))
   expect supply.battery.charge() + supply.capacitor + drawn == Battery(condition).charge()
 }
+
+test "a precharge above the battery's voltage is paid for, and doesn't flow back" {
+  tired = Battery(Condition { capacity: 1000, fill: full / 10, fresh_resistance: 8 })
+  var supply = Supply(tired, 40_000, precharge: 4_500_000)
+  for _ in 0..2000 { supply.recharge() }
+  expect (supply.voltage(), supply.capacitor) == (4_500_000, 180_000_000_000)
+  expect (supply.battery.voltage(), supply.battery.charge()) == (1_400_000, 180_000_000_000)
+}
