@@ -48,6 +48,7 @@ data Options {
   charge: Percent = 100,  // how full the battery is
   resistance: battery.Ohms = 8,  // its resistance when full, which grows as it empties
   capacitor: supply.Microfarads = 2200,  // the storage capacitor; larger stutters more slowly
+  precharge: PrechargeVolts = 0,  // the capacitor's voltage at time 0, charged from the battery
   reset_below: Volts = 1.6,  // the lower threshold
   restart_at: Volts = 2.4,  // the higher threshold
   presses: List<Press>,  // press a button, as in fire@2.5, or fire@2.5+4 for every 4 s
@@ -59,7 +60,10 @@ data Options {
 }
   where reset_below < restart_at, "--reset-below has to be less than --restart-at",
     out is not none or (from is none and to is none and not markers),
-    "--from, --to and --markers need -o"
+    "--from, --to and --markers need -o",
+    // Both sides are in picocoulombs.
+    precharge.units * 1000 * capacitor <= capacity.units * charge.units * 36_000,
+    "--precharge needs more charge than the battery holds, with this --capacitor"
 
 Options is cli.Cli {
   tune as "TUNE",
@@ -68,6 +72,7 @@ Options is cli.Cli {
   charge as "--charge PERCENT",
   resistance as "--resistance OHMS",
   capacitor as "--capacitor MICROFARADS",
+  precharge as "--precharge VOLTS",
   reset_below as "--reset-below VOLTS",
   restart_at as "--restart-at VOLTS",
   presses as "--press BUTTON@TIME",
@@ -80,6 +85,7 @@ Options is cli.Cli {
 type MilliampHours = Thousandths where 0.001 <= it <= 3000
 type Percent = Thousandths where 0 <= it <= 100
 type Volts = Thousandths where 0.001 <= it <= 4.5
+type PrechargeVolts = Thousandths where 0 <= it <= 4.5
 
 fn Options.playback(self, take tune: Tune) -> Playback {
   claim succeeds == @presses.all(press => tune.buttons.has(press.button))
@@ -93,7 +99,9 @@ fn Options.playback(self, take tune: Tune) -> Playback {
       and toy.supply.microfarads == @capacitor
       // A thousandth of a percent of a microamp-hour is 36,000 picocoulombs.
       and toy.supply.initial == @capacity.units * @charge.units * 36_000
-      and toy.supply.battery.charge() == toy.supply.initial
+      and toy.supply.capacitor == @capacitor * @precharge.units * 1000
+      and toy.supply.battery.charge() == toy.supply.initial - toy.supply.capacitor
+      and toy.supply.battery.is_rested()
       and toy.supply.battery.capacity == @capacity.units
       and toy.supply.battery.fresh_resistance == @resistance
   }
@@ -115,7 +123,8 @@ fn Options.playback(self, take tune: Tune) -> Playback {
 
   thresholds = Thresholds { low: @reset_below.units * 1000, high: @restart_at.units * 1000 }
   schedule = Schedule(@presses, tune)
-  toy = Toy(Rom(tune, @crossings), thresholds, Supply(Battery(condition), @capacitor))
+  power = Supply(Battery(condition), @capacitor, @precharge.units * 1000)
+  toy = Toy(Rom(tune, @crossings), thresholds, power)
   Playback(toy, schedule, @max_steps())
 }
 

@@ -14,6 +14,7 @@ expect_sum() {
 }
 
 expect_sum 128740340 carousel
+expect_sum 128740340 carousel --precharge 0
 expect_sum 1217031928 carousel --capacitor 47
 expect_sum 3319568864 carousel --capacitor 100000 --restart-at 2.8
 expect_sum 675177149 carousel --capacity 150 --charge 20 --capacitor 47 --length 60
