@@ -68,6 +68,32 @@ pub proof fn only_running_costs_charge(start: Model, steps: Size) {
   claim if toy.is_on { toy.supply.stored() < before } else { toy.supply.stored() == before }
 }
 
+// A toy whose capacitor begins at the higher threshold, or above, starts at time 0. That's the last
+// event of its step, so any press at 0 comes before it.
+pub proof fn enough_precharge_starts_at_once(start: Model) {
+  require not start.toy.is_on, start.toy.supply.voltage() >= start.toy.thresholds.high
+
+  claim not start.is_over()
+  claim start.after(1).events.last() is some(Event { step: 0, kind: :start(_) })
+
+  only_the_battery_lifts_the_voltage(start, 1)
+}
+
+// The precharge is never given again. Every step, even a restart, has just the ordinary recharge,
+// which can't lift the capacitor above the battery's own voltage.
+pub proof fn only_the_battery_lifts_the_voltage(start: Model, steps: Size) {
+  require steps > 0
+
+  spec before = start.after(steps - 1).toy.supply
+  spec toy = start.after(steps).toy
+  claim toy.voltage == before.recharged().voltage()
+  claim before.voltage() <= toy.voltage <= max(before.voltage(), before.battery.rested_voltage())
+  claim toy.supply.voltage() <= toy.voltage
+
+  step_only_recharges(start.after(steps - 1).pressed(steps - 1).toy)
+  supply.recharge_stays_in_bounds(before)
+}
+
 // The events never show a start below the higher threshold or a reset at or above the lower one. At
 // any time, they have as many resets as starts, or one fewer if the toy is on.
 pub proof fn events_obey_the_thresholds(start: Model, steps: Size) {

@@ -104,6 +104,12 @@ pub proof fn rest_never_stalls(supply: Supply) {
   unfold supply.recharged()
 }
 
+pub proof fn recharge_stays_in_bounds(supply: Supply) {
+  claim supply.voltage() <= supply.recharged().voltage() <= supply.best_voltage()
+
+  unfold supply.recharged()
+}
+
 // Lets the battery recover, and fill the capacitor through its own resistance, for one step.
 pub inline fn Supply.recharge(edit self) {
   claim @stored() == (old self).stored()

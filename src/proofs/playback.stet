@@ -44,6 +44,14 @@ proof fn skip_over(start: Model, first: Size, count: Int) {
   }
 }
 
+proof fn step_only_recharges(toy: Toy) {
+  claim toy.stepped().voltage == toy.supply.recharged().voltage()
+  claim toy.stepped().supply.voltage() <= toy.stepped().voltage
+
+  unfold toy.stepped()
+  unfold toy.supply.recharged()
+}
+
 proof fn pressing_switches_nothing(model: Model, step: Size) {
   spec events = model.pressed(step).events
 
