@@ -106,8 +106,6 @@ pub proof fn rest_never_stalls(supply: Supply) {
 
 pub proof fn recharge_stays_in_bounds(supply: Supply) {
   claim supply.voltage() <= supply.recharged().voltage() <= supply.best_voltage()
-
-  unfold supply.recharged()
 }
 
 // Lets the battery recover, and fill the capacitor through its own resistance, for one step.

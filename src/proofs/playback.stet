@@ -49,7 +49,6 @@ proof fn step_only_recharges(toy: Toy) {
   claim toy.stepped().supply.voltage() <= toy.stepped().voltage
 
   unfold toy.stepped()
-  unfold toy.supply.recharged()
 }
 
 proof fn pressing_switches_nothing(model: Model, step: Size) {
