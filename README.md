@@ -32,6 +32,9 @@ Charge, in picocoulombs
     tmp/main tunes/carousel.tune --capacitor 10000 --restart-at 2.8 -o groan.wav
     tmp/main tunes/carousel.tune --charge 20 --capacitor 47 -o buzz.wav
 
+    # One long groan, which begins in tune and sinks for 17 seconds
+    tmp/main tunes/carousel.tune --charge 60 --capacitor 300000 --precharge 4.5 -o long-groan.wav
+
     # A ray gun whose two buttons are each pressed every nine seconds
     tmp/main tunes/raygun.tune --press fire@1+9 --press siren@4+9 -o raygun.wav
 
@@ -48,6 +51,7 @@ Charge, in picocoulombs
 | `--charge PERCENT` | 100 | How full it is. It gives 4.5 V when full, and under 2.4 V below 8.6% |
 | `--resistance OHMS` | 8 | Its resistance when full, which grows twentyfold as it empties |
 | `--capacitor MICROFARADS` | 2200 | The storage capacitor, and so the pace of the stutter |
+| `--precharge VOLTS` | 0 | The capacitor's voltage at time 0, up to 4.5 |
 | `--reset-below VOLTS` | 1.6 | The lower threshold |
 | `--restart-at VOLTS` | 2.4 | The higher threshold |
 | `--press BUTTON@TIME` | | A press, in seconds. `fire@1+9` repeats it every 9. Give as many as you like |
@@ -56,6 +60,11 @@ Charge, in picocoulombs
 | `--from PLACE` | 0 | Where a clip begins |
 | `--to PLACE` | `end` | Where a clip stops |
 | `--markers` | | Marks a clip's starts, resets and presses |
+
+A precharge is taken from the battery, even one whose own voltage is lower, and the battery begins
+fully rested with what's left. That happens once, and takes no time. If it reaches `--restart-at`,
+the toy starts at `0.0000 s`, which is `start:1` for a clip. It's a wrong option if it needs more
+than the battery holds: at 4.5 V, each 100,000 microfarads take 0.125 mAh.
 
 The sound ends when the battery can never restart the toy, or when the toy is asleep with no press
 to come. It's cut off, with a warning, at the 12.4 hours that a WAV file holds.
@@ -149,6 +158,13 @@ the faster loops are proved to give exactly the toy, the sounds and the events t
 - Each part is billed for its own current, and for less only if the capacitor runs out. How much
   current each asks for is only tested.
 
+**The precharge**
+- At time 0 the capacitor holds just the precharge that you asked for, and the battery has the
+  remainder, so rested that more rest would change nothing.
+- If that reaches the higher threshold, the toy starts at time 0, after any press that's made then.
+- It's never given again. Every step, even a restart, has only the ordinary top-up, which can't lift
+  the capacitor above the battery's own rested voltage.
+
 **Resets**
 - The capacitor's voltage is measured once a step, after the battery has topped it up and before the
   loads draw on it. The toy goes off when that's below the lower threshold, and comes on exactly when
@@ -209,6 +225,7 @@ the faster loops are proved to give exactly the toy, the sounds and the events t
 - The chip's, battery's, capacitor's and motor's curves. Those were chosen for their sound, and
   weren't measured from a real toy.
 - Reading tunes, options and places, how long a press is held, and the WAV file's format.
+- That a precharge in range is refused only if the battery can't pay for it.
 - That a clip's file has just the samples that the whole recording has at those times.
 - That several cores write the same file as one does, that its holes stand only for silence, and
   that it's saved whole or not at all, even if a signal stops it.
