@@ -148,15 +148,18 @@ Long silences are left as holes in the file, which read as zeros and take no roo
 `-o` names a symbolic link, the file is written in full by one core, which is a few times slower.
 
 ## What's proved
-These hold for every tune, wiring, battery and set of presses. They cover every step of a run, since
-the faster loops are proved to give exactly the toy, the sounds and the events that full steps would.
+These hold for every tune, wiring, battery and set of presses. The toy moves on in steps of half a
+millisecond, and they cover every step, even where the program takes a shortcut for speed.
+
+The proofs stop short of the output. Making the samples, wording the log and the markers' names,
+printing the log and writing the file are only tested.
 
 **Charge**
-- The charge in the battery, in the capacitor and on the four bills always adds up to what the
-  battery began with, to the picocoulomb.
-- The stored charge stays the same while the toy is off, and falls while it's on.
-- Each part is billed for its own current, and for less only if the capacitor runs out. How much
-  current each asks for is only tested.
+- What's left in the battery and the capacitor, and what the chip, speaker, lamps and motor have
+  drawn, always add up to what the battery began with, to the picocoulomb.
+- What's left stays the same while the toy is off, and falls while it's on.
+- Each part is counted as drawing the current that it asks for, and less only if the capacitor runs
+  out. How much each asks for is only tested.
 
 **The precharge**
 - At time 0 the capacitor holds just the precharge that you asked for, and the battery has the
@@ -168,10 +171,10 @@ the faster loops are proved to give exactly the toy, the sounds and the events t
 **Resets**
 - The capacitor's voltage is measured once a step, after the battery has topped it up and before the
   loads draw on it. The toy goes off when that's below the lower threshold, and comes on exactly when
-  it reaches the higher one. While it's off, its clock is stopped and its sequencer is back at the
-  top.
-- Every start, reset and press reaches the log once, in order, with its own time. The count of
-  resets is right. Turning those into text, and printing it, is only tested.
+  it reaches the higher one. While it's off, its clock is stopped and it's back at the top of its
+  tune.
+- Every start, reset and press before the end reaches the log once, in order, with its own time. The
+  count of resets is right.
 
 **Crossed wires**
 - Playing never changes the stored tune.
@@ -181,35 +184,37 @@ the faster loops are proved to give exactly the toy, the sounds and the events t
 **The clock**
 - Less voltage never gives a faster clock. A drop of 20 mV always slows it, down to 1 V, where it
   stops.
-- No tick is lost or invented. The accumulator carries every fraction from one step to the next, and
-  the sequencer, the tone and the mixer all count the same whole ticks, wherever a core begins its
-  section. The samples that the mixer makes from them are only tested.
+- No tick is lost or invented. Any fraction of one is carried into the next step. The tempo, the
+  pitch and the recording all count the same ticks, however the work is split among cores.
 
 **Voices**
-- In the step where the speaker falls silent, for whatever reason, the mixer picks the voice that was
-  sounding just before, even if a core begins its section there. In any other step it picks the
-  chip's voice. The samples that it makes in that voice are only tested.
+- A note should die away in its own voice. What's proved is that the step in which the speaker falls
+  silent, for whatever reason, keeps the voice of the step before. Every other step has the voice
+  that the chip is set to.
+- That leaves a gap. A `voice` line changes a note that's still ringing, so one that comes between a
+  note and a silence makes a click (REVIEWS.md). To avoid that, put the rest before the `voice` line.
 
 **The ending**
 - "The battery is dead" means that no rest or press would have started the toy again. "The toy is
   asleep" means that it has power, is asleep, and has no press held or to come. Either way it's
-  silent and its motor has stopped. A run stops at the first step where one is true, or time is up.
-- Every decline comes to such an end. How soon is only tested.
-- The ending and the account that are given to the log are those of the toy that was made from the
-  options. That has the assembled tune, and the crossings, thresholds, capacitor, battery, presses
-  and length that you asked for, except that `-o` limits the length to what a WAV file holds, unless
-  it's for a clip.
+  silent and its motor has stopped.
+- A run stops as soon as the toy is asleep like that, is found to be dead, or runs out of time. It's
+  found dead once it's off and still, and both the capacitor and the battery's rested voltage are
+  below the higher threshold. With a large capacitor, that can be long after the last sound.
+- Every decline comes to an end. How soon is only tested.
+- The log's ending and its account of the charge are those of the toy that you asked for, with your
+  tune, crossings, thresholds, capacitor, battery, presses and length. The one exception is that `-o`
+  limits the length to what a WAV file holds, unless it's for a clip.
 
 **Clips**
 - A clip is of the same toy as the log, and the options for it change nothing about that toy.
-- It runs between the steps that its places have among the log's events, unless it's cut off. An
-  unmarked one is cut off at the latest step that fits in a WAV file. A marked one leaves room for the
-  size that's worked out for its markers. That size, and that the cut is no earlier than it has to be,
-  are only tested.
-- Its count of resets is that of the run from its first step to just before its end.
-- Each start, reset and press in that time gets one cue on its own sample and one label, in order and
-  with the right number or button, and nothing else does. Spelling the names, and putting those bytes
-  in the file, is only tested.
+- It runs from `--from` to `--to`, at the times that the log has for them, unless it's cut off. An
+  unmarked clip is cut off only at the latest step that fits in a WAV file. A marked one leaves room
+  for its markers, but how much they need, and that it's cut no earlier than it has to be, are only
+  tested.
+- Its count of resets covers its first moment, and everything up to but not including its last.
+- In a marked clip, each start, reset and press gets one marker on its own sample, in order and with
+  the right number or button. There are no other markers.
 
 **Safety**
 - Playing the toy can't panic. That doesn't cover reading the tune, mixing, the log, finding a clip
@@ -217,11 +222,11 @@ the faster loops are proved to give exactly the toy, the sounds and the events t
 - The sound is saved only after the system has said that the output isn't the tune's file.
 
 ## What's only tested
-- That the full step behaves as a separate, plain model of the toy does, and that the printed log
-  has that model's numbers.
+- That the toy behaves as a separate, plain model of it does, and that the printed log has that
+  model's numbers.
 - The sound: tuning, tempo, that pitch follows the voltage, and that a soft note doesn't click when
-  it's cut off. The vectorized mixer is compared, sample for sample, with a plain one. That the
-  speaker and the motor together never clip is checked at run time.
+  it's cut off, apart from the gap under Voices. The fast mixer is compared, sample for sample, with
+  a plain one. That the speaker and the motor together never clip is checked at run time.
 - The chip's, battery's, capacitor's and motor's curves. Those were chosen for their sound, and
   weren't measured from a real toy.
 - Reading tunes, options and places, how long a press is held, and the WAV file's format.
@@ -229,7 +234,7 @@ the faster loops are proved to give exactly the toy, the sounds and the events t
 - That a clip's file has just the samples that the whole recording has at those times.
 - That several cores write the same file as one does, that its holes stand only for silence, and
   that it's saved whole or not at all, even if a signal stops it.
-- That the faster loops are really used, and that two toys on a button cell render in seconds: the
+- That the shortcuts are really used, and that two toys on a button cell render in seconds: the
   carousel, and that idle loop for as long as a WAV file holds.
 
 ## The code
