@@ -54,3 +54,50 @@ and no other option:
   the log's reader is stalled.
 - Slow toys on a button cell. Five million resets take 5 s, a press every millisecond 14 s, and an idle
   loop with 15 crossings 15 s. With 120 crossings, which nobody needs, it takes 54 s.
+
+## 2027-01-08, at f94f74e
+
+This looked where the review above didn't. The code is the same.
+
+### Bugs
+No new one was found. Bug 1 above is still there, with the same jump of 37,840.
+
+### For the owner to decide
+- **Should a clip of the first seconds wait for the whole log?** The ray gun with `--capacity 150
+  --press fire@1+3600 --to 5` takes about a minute to save five seconds, since its log runs for 67
+  days. The clips' ticket asks for the whole log, so it isn't counted as a bug. `--length 5` in place
+  of `--to 5` takes 0.1 s.
+- **Should the log's lines appear as they happen?** They're held until there are 16 KB of them, and
+  Ctrl-C drops those. `label a`, `jump a` with `--capacity 150`, stopped after five seconds, prints no
+  log at all, not even its start. So a slow run looks hung. It does say "interrupted".
+- **Should `--length` and `--press` take the log's times?** The carousel resets at `31.2985 s`. `--to`
+  takes that, but `--length 31.2985` and `--press fire@31.2985` are wrong options, since they allow
+  only three decimals. The error for the press doesn't say that the decimals are what's wrong.
+- **Should very short notes keep to the tempo?** Each is rounded down to whole ticks, and that adds
+  up. At `tempo 1000`, 60,000 of `A4:0.01` on a steady 4.5 V last 35 s, and not 36 s. With ordinary
+  notes it's slight: 1,000 beats at `tempo 330` end 11 ms early.
+- **Should `-o` take a link to /dev/null?** It's refused with exit code 3, and the error blames
+  "/dev/null (it's a pipe or a device)", though `-o /dev/null` works.
+
+### What was tried, and was right
+- The sound, measured against known answers. Every note from C0 to B8, in each voice but noise, is
+  within 1.4 cents. A slide rises evenly in hertz, and the longest note lasts its 1,000 minutes. As the
+  clock slowed sevenfold, a repeated note kept its 110 or 111 cycles.
+- 200 drawn sets of crossings, with the order of the notes read back from the sound.
+- 400 drawn tunes in the triangle voice, with resets, presses and frozen clocks. No two neighboring
+  samples differed by more than 1,522, so none had a click.
+- A press 0.0995 s before a start is acted on, and one 0.1 s before is lost. 50,000 separate presses,
+  given in reverse order, are saved and marked in 2 s.
+- All five voices give the same file without AVX-512 (under valgrind), and the carousel gives the same
+  on one core as on four.
+- About 40 oddly written tunes, such as UTF-16, Latin-1, pasted spaces and the program's own log. Each
+  was either played as meant or refused with an error.
+- Saving while the folder is renamed or removed, the hidden file is removed, or the name becomes a
+  folder. Also a limit on file size, a full or non-blocking standard output, stopping and continuing,
+  dangling and looping links, and `-o` naming the file that /dev/stdin reads the tune from. Each
+  failure had the right exit code, and left no unfinished file. An old file's permissions are kept.
+- Full WAV files from a button cell, with the shortest notes, thresholds under 1 V, or 17 million
+  resets. Each took under 7 s, and one through a link took 15 s.
+
+Not tried: files and folders that the user isn't allowed to write, since this ran as root, and a disk
+that really fills up.
