@@ -400,6 +400,23 @@ test "a note that a press starts at once is in the square voice from the first" 
   })
 }
 
+test "a note keeps its voice through a `voice` line, and dies away in it" with scenarios {
+  with_tool(() => {
+    audio = samples_of("{soft}\nplay A4\nvoice square\nplay -\n", "", log_crc: 4_036_854_691)
+    expect audio[25_175..][..3] == [-21_415, -20_746, -19_847]
+    expect largest_jump(audio) <= 1376
+  })
+}
+
+test "a note keeps its voice until the next one takes over" with scenarios {
+  source = "{soft}\nplay A4\nvoice square\nvolume 1\nplay C5\n"
+  with_tool(() => {
+    audio = samples_of(source, "", log_crc: 3_458_655_280)
+    expect audio[25_199..][..3] == [-2566, -1645, -806]
+    expect largest_jump(audio) <= 2351
+  })
+}
+
 const short_loop = "loop --capacity 0.1 --length 3"
 const honking = "horn --capacity 0.05 --press horn@1+0.5 --press horn@1.555 --length 4.5"
 
