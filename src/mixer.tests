@@ -141,13 +141,15 @@ test "it matches in each voice, whatever a button does first" {
 }
 
 test "a toy whose notes are all soft never clicks, whatever cuts them off" (gap: u8) {
-  silencer = sim.one_of(["sleep", "play -:0.01", "volume 0", "fade fast\nplay A2:3"])
+  silencer =
+    sim.one_of(["sleep", "play -:0.01", "volume 0", "fade fast\nvoice triangle\nplay A2:3"])
   source = """
     voice {sim.one_of(Voice.all)}
     voice triangle
     fade off
     lamps 3
     play A2:{sim.one_of(["0.01", "0.1", "1"])}
+    voice {sim.one_of(Voice.all)}
     {silencer}
     """
 

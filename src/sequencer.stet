@@ -63,6 +63,9 @@ pub fn Sequencer.run(edit self, ticks: StepTicks, rom: Rom) {
     }
   }
 
+  // No command changes the voice of a ringing note.
+  claim if not (old self).begins_note(ticks, rom) { @is_asleep or @voice == old @voice }
+
   if @is_asleep or @hold(ticks) { return }
 
   @envelope = faded(@envelope, @fade, ticks)
@@ -74,6 +77,11 @@ pub fn Sequencer.run(edit self, ticks: StepTicks, rom: Rom) {
   // The spare ticks count toward this instruction, so the tempo doesn't drift.
   @ticks_left -= spare_ticks
   @follow_slide()
+}
+
+// Whether running for this many ticks takes it to a new note.
+pub spec fn Sequencer.begins_note(self, ticks: StepTicks, rom: Rom) -> Bool {
+  not @is_asleep and ticks >= @ticks_left and rom.read(@next_address) is :note(_)
 }
 
 pub spec fn Sequencer.after(self, ticks: StepTicks, rom: Rom) -> Sequencer {

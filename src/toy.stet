@@ -87,9 +87,16 @@ pub fn Toy.step(edit self) {
   // The sequencer and the tone get every whole tick, and the oscillator keeps what's left over.
   claim @oscillator.phase == ((old @oscillator).phase + @rate * samples_per_step) % clock.tick
   claim @tone_phase == old @tone_phase +% u32((old @oscillator).ticks_at(@rate) * @sequencer.pitch)
+  spec pressed = (old @held_button).map(button => Sequencer.starting_at(button.address))
+  spec chip = pressed else old @sequencer
   claim if @is_on {
-    pressed = (old @held_button).map(button => Sequencer.starting_at(button.address))
-    @sequencer == (pressed else old @sequencer).after((old @oscillator).ticks_at(@rate), @rom)
+    @sequencer == chip.after((old @oscillator).ticks_at(@rate), @rom)
+  }
+
+  // Until a new note begins, whatever is still heard has the voice that it had.
+  claim if @sequencer.loudness() > 0
+      and not chip.begins_note((old @oscillator).ticks_at(@rate), @rom) {
+    @sequencer.voice == (old @sequencer).voice
   }
 
   // Nothing that the toy does, with any wiring, changes the stored tune.
