@@ -21,7 +21,8 @@
 7. A whole battery, which is a 150 mAh button cell, renders in seconds. That goes for any toy, for
    as much of its life as a WAV file holds. A log of days or months may take longer, in proportion.
 8. The log has each start and reset once, at the time that it happened.
-9. A note dies away in its own voice, whatever silences it, and wherever in the recording that falls.
+9. A note keeps the voice that it began with until it has died away or the next note takes over,
+   whatever commands come between, whatever silences it, and wherever in the recording that falls.
 10. A clip has exactly the samples that an unlimited recording has at those times, so neighboring
     clips join with nothing lost or repeated.
 11. Every start, reset and press in a marked clip has one marker, on its own sample, and there are

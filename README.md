@@ -114,7 +114,7 @@ it starts, and sleeps if it reaches the bottom.
 |-|-|
 | `play C5 F#5:2 C4>G5:0.5 -:3` | Plays notes (C0 to B8), slides (`>`) and rests (`-`). Each lasts a beat, or the beats after its `:` (0.01 to 1000) |
 | `tempo 120` | Sets the beats a minute (1 to 1000) for the lines below it in the file |
-| `voice square` | Or `pulse`, `triangle`, `saw` or `noise` |
+| `voice square` | Or `pulse`, `triangle`, `saw` or `noise`, for the notes that begin after it |
 | `fade slow` | Or `fast` or `off`. How quickly each note dies away |
 | `volume 15` | 0 to 15. A louder note draws more current |
 | `lamps 0` | Lights 0 to 3 lamps |
@@ -188,11 +188,9 @@ printing the log and writing the file are only tested.
   pitch and the recording all count the same ticks, however the work is split among cores.
 
 **Voices**
-- A note should die away in its own voice. What's proved is that the step in which the speaker falls
-  silent, for whatever reason, keeps the voice of the step before. Every other step has the voice
-  that the chip is set to.
-- That leaves a gap. A `voice` line changes a note that's still ringing, so one that comes between a
-  note and a silence makes a click (REVIEWS.md). To avoid that, put the rest before the `voice` line.
+- A note begins in the voice that was last set, and no command changes that while it rings.
+- It dies away in that voice too. The step in which the speaker falls silent, for whatever reason,
+  keeps the voice of the step before.
 
 **The ending**
 - "The battery is dead" means that no rest or press would have started the toy again. "The toy is
@@ -225,8 +223,8 @@ printing the log and writing the file are only tested.
 - That the toy behaves as a separate, plain model of it does, and that the printed log has that
   model's numbers.
 - The sound: tuning, tempo, that pitch follows the voltage, and that a soft note doesn't click when
-  it's cut off, apart from the gap under Voices. The fast mixer is compared, sample for sample, with
-  a plain one. That the speaker and the motor together never clip is checked at run time.
+  it's cut off. The fast mixer is compared, sample for sample, with a plain one. That the speaker and
+  the motor together never clip is checked at run time.
 - The chip's, battery's, capacitor's and motor's curves. Those were chosen for their sound, and
   weren't measured from a real toy.
 - Reading tunes, options and places, how long a press is held, and the WAV file's format.

@@ -118,6 +118,7 @@ pub data PlainChip {
   fade: Fade = :slow,
   volume: Int = 15,
   voice: Voice = :square,
+  note_voice: Voice = :square,
   pitch: Int = 0,
   lamps: Int = 0,
   is_motor_on: Bool = false,
@@ -145,7 +146,10 @@ fn PlainChip.fetch(edit self, rom: Rom) {
   @note = none
   var length = 18
   match instruction {
-    :note(note) => (@note, @envelope, length) = (some(note), 65_536, note.length)
+    :note(note) => {
+      (@note, @envelope, length) = (some(note), 65_536, note.length)
+      @note_voice = @voice
+    }
     :rest(ticks) => (@envelope, length) = (0, ticks)
     :voice(voice) => @voice = voice
     :fade(fade) => @fade = fade

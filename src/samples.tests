@@ -84,6 +84,7 @@ pub fn expect_same_state(toy: Toy, plain: PlainToy) {
   expect toy.oscillator.phase == plain.phase
   expect toy.motor.angle == plain.angle and toy.motor.speed() == plain.motor_speed()
   expect toy.sequencer.next_address == plain.chip.next_address
+  expect toy.sequencer.voice == plain.chip.note_voice
   expect toy.sequencer.pitch == plain.chip.pitch
   expect toy.sequencer.loudness() == plain.chip.loudness()
 }

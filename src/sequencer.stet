@@ -20,7 +20,9 @@ pub type Sequencer {
   envelope: Level = 0,
   fade: Loss = loss_per_tick(:slow),
   volume: Volume = max_volume,
+  // The voice of the latest note, and the one that the next note will have.
   pub readonly voice: Voice = :square,
+  next_voice: Voice = :square,
   pub readonly pitch: Pitch = 0,
   pub readonly lamps: LampCount = 0,
   pub readonly is_motor_on: Bool = false,
@@ -66,6 +68,13 @@ pub fn Sequencer.run(edit self, ticks: StepTicks, rom: Rom) {
   // No command changes the voice of a ringing note.
   claim if not (old self).begins_note(ticks, rom) { @is_asleep or @voice == old @voice }
 
+  // A note begins in the voice that was last set.
+  spec fetched = (old self).fetch_in(ticks, rom)
+  claim if fetched is some(:note(_)) { @voice == old @next_voice }
+  claim if not @is_asleep {
+    @next_voice == if fetched is some(:voice(voice)) { voice } else { old @next_voice }
+  }
+
   if @is_asleep or @hold(ticks) { return }
 
   @envelope = faded(@envelope, @fade, ticks)
@@ -79,9 +88,13 @@ pub fn Sequencer.run(edit self, ticks: StepTicks, rom: Rom) {
   @follow_slide()
 }
 
-// Whether running for this many ticks takes it to a new note.
+// The instruction that running for this many ticks takes it to, if any.
+spec fn Sequencer.fetch_in(self, ticks: StepTicks, rom: Rom) -> Instruction? {
+  if @is_asleep or ticks < @ticks_left { none } else { rom.read(@next_address) }
+}
+
 pub spec fn Sequencer.begins_note(self, ticks: StepTicks, rom: Rom) -> Bool {
-  not @is_asleep and ticks >= @ticks_left and rom.read(@next_address) is :note(_)
+  @fetch_in(ticks, rom) is some(:note(_))
 }
 
 pub spec fn Sequencer.after(self, ticks: StepTicks, rom: Rom) -> Sequencer {
@@ -123,11 +136,12 @@ fn Sequencer.execute(edit self, instruction: Instruction) {
   match instruction {
     :note(note) => {
       @envelope = full_level
+      @voice = @next_voice
       @pitch = note.from
       if note.to != note.from { @slide = note }
     }
     :rest(_) => @envelope = 0
-    :voice(voice) => @voice = voice
+    :voice(voice) => @next_voice = voice
     :fade(fade) => @fade = loss_per_tick(fade)
     :volume(volume) => @volume = volume
     :lamps(count) => @lamps = count
