@@ -417,6 +417,21 @@ test "a note keeps its voice until the next one takes over" with scenarios {
   })
 }
 
+test "raising the volume doesn't make a quiet note pop" with scenarios {
+  with_tool(() => {
+    audio = samples_of("fade off\nvolume 1\nplay A4\nvolume 15\nplay -\n", "", log_crc: 45_516_555)
+    expect audio[24_863..][..3] == [-1182, -1182, -1182]
+    expect audio.map(sample => Int(sample).abs()).max() == 1183
+  })
+}
+
+test "a note at volume 0 stays silent when the volume is raised" with scenarios {
+  source = "fade off\nvolume 0\nplay A4\nvolume 15\nplay -\n"
+  with_tool(() => {
+    expect samples_of(source, "", log_crc: 3_859_411_029) == List.filled(48_912, i16(0))
+  })
+}
+
 const short_loop = "loop --capacity 0.1 --length 3"
 const honking = "horn --capacity 0.05 --press horn@1+0.5 --press horn@1.555 --length 4.5"
 

@@ -58,3 +58,10 @@ test "any instructions run at any speed" (rom: Rom, steps: List<StepTicks>) {
     expect sequencer.ticks_left > 0
   }
 }
+
+test "a ringing note can be turned down, but not back up, and the next has the last volume" {
+  source = "fade off\nvolume 10\nplay A4\nvolume 3\nvolume 10\nvolume 5\nplay A4"
+  note_ends = 3 * 18 + 18_000
+  loudness = List.filled_by(5, fetches => after(source, note_ends - 1 + 18 * fetches).loudness())
+  expect loudness == [10, 3, 3, 3, 5].map(volume => full_level * volume / 15)
+}
