@@ -65,7 +65,8 @@ pub fn Sequencer.run(edit self, ticks: StepTicks, rom: Rom) {
     }
   }
 
-  // No command changes the voice of a ringing note.
+  // No command makes a ringing note louder, or changes its voice.
+  claim if not (old self).begins_note(ticks, rom) { @loudness() <= (old self).loudness() }
   claim if not (old self).begins_note(ticks, rom) { @is_asleep or @voice == old @voice }
 
   // A note begins in the voice that was last set.

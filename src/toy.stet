@@ -93,10 +93,11 @@ pub fn Toy.step(edit self) {
     @sequencer == chip.after((old @oscillator).ticks_at(@rate), @rom)
   }
 
-  // Until a new note begins, whatever is still heard has the voice that it had.
+  // Until a new note begins, whatever is still heard has the voice that it had, and is no louder.
   claim if @sequencer.loudness() > 0
       and not chip.begins_note((old @oscillator).ticks_at(@rate), @rom) {
     @sequencer.voice == (old @sequencer).voice
+      and @sequencer.loudness() <= (old @sequencer).loudness()
   }
 
   // Nothing that the toy does, with any wiring, changes the stored tune.
