@@ -30,6 +30,8 @@
 12. Asking for a clip never changes what the toy does.
 13. The precharge is given only at time 0, and never again at a restart.
 14. `--precharge 0` gives the same log and sound as leaving it out, and neither is slowed by the option.
+15. No command makes a ringing note louder. `volume` may turn one down, but never up, not even back
+    to where it was.
 
 ## Other rules
 - The sound begins as the battery goes in. Without `--precharge` the capacitor is empty then, so the
@@ -56,6 +58,8 @@
 - Each note, slide, rest and command has one address, counting from 0, except that `tempo`, `label`
   and `button` have none. A command takes half a millisecond at full speed, and the note before it
   rings on meanwhile.
+- `fade`, `lamps` and `motor` act at once, even on a ringing note. Its sound still follows the
+  voltage, which rises when a load is switched off.
 - The ROM holds 65,535 instructions and a final `sleep`, which is left out if the tune as written
   can't reach it. A shorter tune is repeated to fill the ROM, so a crossed address always reads part
   of the tune.

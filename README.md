@@ -116,7 +116,7 @@ it starts, and sleeps if it reaches the bottom.
 | `tempo 120` | Sets the beats a minute (1 to 1000) for the lines below it in the file |
 | `voice square` | Or `pulse`, `triangle`, `saw` or `noise`, for the notes that begin after it |
 | `fade slow` | Or `fast` or `off`. How quickly each note dies away |
-| `volume 15` | 0 to 15. A louder note draws more current |
+| `volume 15` | 0 to 15. It can turn a ringing note down, but never up. A louder note draws more current |
 | `lamps 0` | Lights 0 to 3 lamps |
 | `motor off` | Or `on`. It gulps current as it starts, and its cam makes the pitch wobble |
 | `label NAME`, `jump NAME` | Names a place, and goes there |
@@ -187,10 +187,12 @@ printing the log and writing the file are only tested.
 - No tick is lost or invented. Any fraction of one is carried into the next step. The tempo, the
   pitch and the recording all count the same ticks, however the work is split among cores.
 
-**Voices**
-- A note begins in the voice that was last set, and no command changes that while it rings.
-- It dies away in that voice too. The step in which the speaker falls silent, for whatever reason,
-  keeps the voice of the step before.
+**Voices and volume**
+- A note begins with the voice and the volume that were last set.
+- While it rings, no command changes its voice or has the chip drive the speaker harder. That
+  `volume` and `fade` do turn it down is only tested.
+- It dies away in its own voice too. The step in which the speaker falls silent, for whatever
+  reason, keeps the voice of the step before.
 
 **The ending**
 - "The battery is dead" means that no rest or press would have started the toy again. "The toy is

@@ -117,6 +117,7 @@ pub data PlainChip {
   envelope: Int = 0,
   fade: Fade = :slow,
   volume: Int = 15,
+  note_volume: Int = 15,
   voice: Voice = :square,
   note_voice: Voice = :square,
   pitch: Int = 0,
@@ -124,7 +125,7 @@ pub data PlainChip {
   is_motor_on: Bool = false,
 }
 
-pub fn PlainChip.loudness(self) -> Int { @envelope * @volume / 15 }
+pub fn PlainChip.loudness(self) -> Int { @envelope * @note_volume / 15 }
 
 fn PlainChip.run(edit self, ticks: Int, rom: Rom) {
   if @is_asleep { return }
@@ -148,7 +149,7 @@ fn PlainChip.fetch(edit self, rom: Rom) {
   match instruction {
     :note(note) => {
       (@note, @envelope, length) = (some(note), 65_536, note.length)
-      @note_voice = @voice
+      (@note_volume, @note_voice) = (@volume, @voice)
     }
     :rest(ticks) => (@envelope, length) = (0, ticks)
     :voice(voice) => @voice = voice
@@ -160,5 +161,6 @@ fn PlainChip.fetch(edit self, rom: Rom) {
     :sleep => self = PlainChip { is_asleep: true, next_address: @next_address }
   }
 
+  if @volume < @note_volume { @note_volume = @volume }
   @ticks_left += length
 }

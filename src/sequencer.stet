@@ -19,9 +19,10 @@ pub type Sequencer {
   slide: Note? = none,
   envelope: Level = 0,
   fade: Loss = loss_per_tick(:slow),
+  // The latest note's volume and voice, and those that the next note will begin with.
   volume: Volume = max_volume,
-  // The voice of the latest note, and the one that the next note will have.
   pub readonly voice: Voice = :square,
+  next_volume: Volume = max_volume,
   next_voice: Voice = :square,
   pub readonly pitch: Pitch = 0,
   pub readonly lamps: LampCount = 0,
@@ -69,11 +70,15 @@ pub fn Sequencer.run(edit self, ticks: StepTicks, rom: Rom) {
   claim if not (old self).begins_note(ticks, rom) { @loudness() <= (old self).loudness() }
   claim if not (old self).begins_note(ticks, rom) { @is_asleep or @voice == old @voice }
 
-  // A note begins in the voice that was last set.
+  // A note begins with the volume and the voice that were last set.
   spec fetched = (old self).fetch_in(ticks, rom)
-  claim if fetched is some(:note(_)) { @voice == old @next_voice }
+  claim if fetched is some(:note(_)) {
+    @loudness() == full_level * old @next_volume / max_volume and @voice == old @next_voice
+  }
+
   claim if not @is_asleep {
-    @next_voice == if fetched is some(:voice(voice)) { voice } else { old @next_voice }
+    @next_volume == (if fetched is some(:volume(volume)) { volume } else { old @next_volume })
+      and @next_voice == if fetched is some(:voice(voice)) { voice } else { old @next_voice }
   }
 
   if @is_asleep or @hold(ticks) { return }
@@ -137,14 +142,14 @@ fn Sequencer.execute(edit self, instruction: Instruction) {
   match instruction {
     :note(note) => {
       @envelope = full_level
-      @voice = @next_voice
+      (@volume, @voice) = (@next_volume, @next_voice)
       @pitch = note.from
       if note.to != note.from { @slide = note }
     }
     :rest(_) => @envelope = 0
     :voice(voice) => @next_voice = voice
     :fade(fade) => @fade = loss_per_tick(fade)
-    :volume(volume) => @volume = volume
+    :volume(volume) => (@volume, @next_volume) = (min(@volume, volume), volume)
     :lamps(count) => @lamps = count
     :motor(is_on) => @is_motor_on = is_on
     :jump(address) => @next_address = address
