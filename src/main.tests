@@ -95,6 +95,18 @@ test "a mistake in the tune exits with 1" with scenarios {
   })
 }
 
+test "a bare CR ends a line, and so a comment" with scenarios {
+  with_tool(() => {
+    scenarios.write_file("returns", "; my tune\rplay C4 E4 G4\r")
+    result = run_command("returns")
+    expect result.exit_code == 0 and crc.crc32(0, result.stdout) == 3_956_383_042
+
+    scenarios.write_file("mixed", "; my tune\r\nplay C4\rplay H4\n")
+    mixed = run_command("mixed")
+    expect mixed.exit_code == 1 and mixed.stdout == "" and mixed.stderr.contains("line 3: 'H4'")
+  })
+}
+
 test "a mistake in the command line exits with 2" with scenarios {
   mistakes = [
     "",
