@@ -47,6 +47,28 @@ fn complaint(source: Str) -> Text {
   "none"
 }
 
+table LineEnd | text: Str {
+  lf          | "\n"
+  cr          | "\r"
+  cr_lf       | "\r\n"
+}
+
+test "any mix of line ends gives the same tune, and the same line for a mistake" (
+  ends: List<LineEnd>,
+) {
+  var mixed = "", plain = ""
+  for end in ends {
+    line = sim.one_of(["", "; play C4", "play A4", "play - ; rest", "lamps 1 "])
+
+    // An LF straight after a CR only finishes that line end.
+    if not (mixed.ends_with("\r") and line == "" and end == :lf) { plain.add("{line}\n") }
+    mixed.add("{line}{end.text}")
+  }
+
+  expect assemble(mixed) == assemble(plain)
+  expect complaint("{mixed}sing") == "line {plain.count("\n") + 1}: 'sing' isn't a command"
+}
+
 test "a mistake gives its line, its text and what's wrong" {
   expect complaint("\nsing C4") == "line 2: 'sing C4' isn't a command"
   expect complaint("jump a\nplay C4") == "line 1: 'a' doesn't name any place in the tune"
