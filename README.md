@@ -107,8 +107,8 @@ Markers are named like `start 3`, `reset 2` and `press horn`, and are numbered t
 They're in WAV's standard `cue ` and `adtl` chunks, for sound editors to show.
 
 ## Tunes
-A tune has one command on each line, and `;` starts a comment. The toy plays from the top each time
-it starts, and sleeps if it reaches the bottom.
+A tune has one command on each line, and `;` starts a comment. Lines may end in any mix of LF, CR and
+CR LF. The toy plays from the top each time it starts, and sleeps if it reaches the bottom.
 
 | Command | What it does |
 |-|-|

@@ -40,10 +40,14 @@ type Assembler {
 
 pub fn assemble(source: Str) -> Tune fails Mistake {
   var assembler = Assembler {}
-  for line in source.trim_prefix("\u{FEFF}").lines() {
-    assembler.line_number += 1
-    (code, _comment) = line.cut(';')
-    assembler.add_line(code.trim())
+
+  // `lines` splits at LF and CR LF, but not at a bare CR.
+  for piece in source.trim_prefix("\u{FEFF}").lines() {
+    for line in piece.split('\r') {
+      assembler.line_number += 1
+      (code, _comment) = line.cut(';')
+      assembler.add_line(code.trim())
+    }
   }
 
   assembler.finish()
