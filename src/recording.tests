@@ -1,4 +1,5 @@
 import sim
+import tasks
 import server/scenarios { read_file_bytes, run_command }
 import ./presses { Press, Schedule }
 import ./samples { any_twins, strong, toy_with }
@@ -32,6 +33,38 @@ test "sections that are recorded at once make the same file as one core does" (s
   (toy, _) = any_twins()
   schedule = Schedule([Press { button: "a", at: 0.1, period: 0.25 }], toy.rom.tune)
   expect_sections_to_join(Playback(toy, schedule, Sim.below(2000)), 20 + Int(size))
+}
+
+test "the lines that have been worked out are printed even while the disk hangs" (size: u8)
+    with scenarios {
+  (toy, _) = any_twins()
+  schedule = Schedule([Press { button: "a", at: 0, period: 0.025 }], toy.rom.tune)
+  playback = Playback(toy, schedule, 3000)
+  section_steps = 20 + Int(size)
+
+  // The scout can always get this far ahead of the renderers.
+  var scouted = playback.section(max_renderers * section_steps), events = 0
+  while scouted.ending() is none { events += scouted.watch(playback.max_steps).size }
+
+  scenarios.run(
+    () => {
+      file = io.open_to_write("out.wav") catch _ { return 1 }
+      _ = tasks.sleep(2s)
+      _ = write(playback, Draft { file }, section_steps) catch _ { return 1 }
+      0
+    },
+    autostart: false,
+    scene: () => {
+      process = scenarios.start_command("STET_CORES=4")
+      _ = tasks.sleep(1s)
+      scenarios.set_disk_fault(:stalled("out.wav"))
+      _ = tasks.sleep(2s)
+      expect process.exit_code() is none and process.stdout().count("\n") >= events
+
+      scenarios.set_disk_fault(:ok)
+      expect process.wait_for_exit(1m) == 0
+    },
+  )
 }
 
 test "a clip has the whole recording's samples, and is the same on one core or several" (

@@ -21,6 +21,8 @@ pub type Reporter {
   // The log has been given every event, once and in order.
   claim @log.events == @playback.events()
   claim every finder in @finders { finder.events == @playback.events() }
+  // It holds no line back between calls, so nothing that its caller waits for can delay one.
+  claim @log.text.is_empty()
   claim every method {
     identical(@playback.start, old @playback.start)
       and @playback.max_steps == old @playback.max_steps
