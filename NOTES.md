@@ -71,7 +71,10 @@
 - A dead or sleeping toy's sound goes on until its motor has stopped.
 - The WAV file is saved whole or not at all, and never over the tune. It's saved even if the log's
   reader leaves early, and the exit code is then 0.
-- `-o` refuses pipes, and devices other than /dev/null.
+- Each line of the log reaches its terminal, pipe or file within about a second of being worked out,
+  even while saving or for a clip, so long as the reader keeps up. Ctrl-C loses at most that last
+  second's lines.
+- `-o` refuses pipes, and devices other than /dev/null, and even a link to that.
 - Ctrl-C, SIGTERM and SIGHUP leave no unfinished file. A kill or a power cut may leave a hidden one,
   which the next save under that name removes.
 - A place's seconds are written as `--length`'s are, but with no sign of their own. So `-1`, `+1`

@@ -234,6 +234,8 @@ printing the log and writing the file are only tested.
 - That a clip's file has just the samples that the whole recording has at those times.
 - That several cores write the same file as one does, that its holes stand only for silence, and
   that it's saved whole or not at all, even if a signal stops it.
+- That each line of the log is printed within about a second of being worked out, even if no other
+  follows it for long, or the disk hangs.
 - That the shortcuts are really used, and that two toys on a button cell render in seconds: the
   carousel, and that idle loop for as long as a WAV file holds.
 

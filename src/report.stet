@@ -1,12 +1,15 @@
 // The log of starts, resets and presses, and the account of where the charge went.
 import io
 import ./clips { Clip }
-import ./interrupts
+import ./interrupts { Interrupted }
 import ./places { Finder, Place }
 import ./playback { Ending, Event, Playback }
+import ./rom { Rom }
 import ./supply { Part, Supply }
 import ./units { Microvolts, step_micros, steps_per_second }
 
+// The log is printed in pieces, since a write for each line would be slow. A piece ends once it has
+// this much text, or has taken `steps_per_piece`.
 const bytes_per_piece = 1 << 14
 
 pub data LostLog { cause: io.Error }
@@ -39,7 +42,7 @@ pub fn Reporter.new(take playback: Playback, places: [Place] = []) -> Reporter {
 pub fn Reporter.has_reader(self) -> Bool { not @log.is_closed }
 
 // Plays up to this many more steps, and finishes the log if that's the end.
-pub fn Reporter.run(edit self, steps: Size = 1 << 16) {
+pub fn Reporter.run(edit self, steps: Size = 1 << 18) {
   require not @is_finished
 
   claim before EventLog.finish(log, length, ending, supply) {
@@ -56,19 +59,33 @@ pub fn Reporter.run(edit self, steps: Size = 1 << 16) {
   claim if succeeds and not @is_finished { @playback.steps == old @playback.steps + steps }
   claim if succeeds { @is_finished == (@playback.ending() is not none) }
 
-  interrupts.check()
   end = @playback.steps + steps
   while @playback.steps < end and @playback.ending() is none {
-    events = @playback.watch(end - @playback.steps)
-    @log.add_all(events)
-    for edit finder in @finders { finder.add_all(events) }
-    if @log.text.size >= bytes_per_piece { @log.print() }
+    interrupts.check()
+    @run_piece(min(end, @playback.steps + steps_per_piece(@playback.toy.rom)))
   }
 
   ending = @playback.ending() else return
   @log.finish(@playback.steps, ending, @playback.toy.supply)
   @is_finished = true
 }
+
+// Plays as far as the step `end` at most, and prints the lines for that.
+fn Reporter.run_piece(edit self, end: Int) {
+  claim @playback.steps <= max(old @playback.steps, end)
+
+  while @playback.steps < end and @playback.ending() is none and @log.text.size < bytes_per_piece {
+    events = @playback.watch(end - @playback.steps)
+    @log.add_all(events)
+    for edit finder in @finders { finder.add_all(events) }
+  }
+
+  @log.print()
+}
+
+// At most about a fiftieth of a second's work. Every step may fetch an instruction, and going
+// through eight crossings takes about as long as the rest of such a step.
+fn steps_per_piece(rom: Rom) -> Size { (1 << 22).ceil_div(8 + rom.crossings.size) }
 
 pub fn Reporter.describe_clip(edit self, clip: Clip) {
   require @is_finished
@@ -139,8 +156,10 @@ fn EventLog.describe_clip(edit self, clip: Clip) {
 // A reader who leaves early isn't a failure, since someone who pipes the log to `head` still wants
 // the sound.
 fn EventLog.print(edit self) {
-  if not @is_closed {
+  if not @is_closed and not @text.is_empty() {
     io.write_stdout(@text) catch e {
+      @text.clear()
+      if e.reason is :canceled { fail Interrupted {} }
       if e.reason is not :closed { fail LostLog { cause: e } }
       @is_closed = true
     }

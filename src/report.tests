@@ -23,3 +23,10 @@ test "the lines are those that plain formatting gives" (length: u32, voltage: Mi
     ])
   }
 }
+
+test "a signal that's first noticed by a print is an interruption like any other" {
+  var log = EventLog {}
+  log.add(Event { step: 27, kind: :start(2_400_000) })
+  Stdout.write_unbuffered.answer_next(:canceled)
+  expect log.print() fails Interrupted {}
+}

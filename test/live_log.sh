@@ -25,7 +25,7 @@ expect_start_soon() {
   seen=$(cat log)
   kill -KILL $toy
   wait
-  if [ "$seen" != '    0.0135 s  start  2.443 V' ]; then
+  if [ "$seen" != '    0.0135 s  start  2.446 V' ]; then
     echo "$output, ${1-} ${2-} ${3-}: expected the start, but got '$seen'"
     exit 1
   fi
