@@ -211,6 +211,25 @@ test "presses are logged, and the toy sleeps until the last of them" with scenar
   })
 }
 
+test "--length and --press take half milliseconds, as the log has them" with scenarios {
+  with_tool(() => {
+    scenarios.write_file("times", "{soft_until_pressed}\nplay C5\n")
+    result = run_command("times --press b@0.2505+0.3005 --length 1.2345")
+    expect result.exit_code == 0 and crc.crc32(0, result.stdout) == 3_283_712_044
+    expect lines_with(result.stdout, "press").map(words => number(words[0]))
+      == [2505, 5510, 8515, 11_520]
+    expect result.stdout.contains(" 1.2345 s  end    time is up")
+  })
+}
+
+test "a press between two half milliseconds is told why it's wrong" with scenarios {
+  with_tool(() => {
+    result = run_command("doorbell --press ring@0.2503")
+    expect result.exit_code == 2 and result.stdout == ""
+    expect result.stderr.contains("--press") and result.stderr.contains("half milliseconds")
+  })
+}
+
 test "a repeating press wears the battery out" with scenarios {
   with_tool(() => {
     expect run_command("doorbell --capacity 0.01 --press ring@0+0.2").stdout.contains("is dead")
