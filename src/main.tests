@@ -230,6 +230,51 @@ test "a press between two half milliseconds is told why it's wrong" with scenari
   })
 }
 
+// Each option that has a time in it, with the text before that time.
+const timed_options = [
+  ("--length", ""),
+  ("--press", "ring@"),
+  ("--press", "ring@1+"),
+  ("--from", ""),
+  ("--to", "end-"),
+]
+
+// The tune is missing, so options that are accepted get as far as saying that.
+fn complaint_about(option: Str, value: Str) -> Text {
+  result = run_command("missing -o out.wav {option} {value}")
+  expect result.exit_code == 2 and result.stdout == ""
+  result.stderr
+}
+
+type LogSteps = Int where 0 < it < 2_000_000_000_000
+
+test "every option takes any time that a log can have, and none in between" (steps: LogSteps)
+    with scenarios {
+  time = "{steps / 2000}.{(steps % 2000 * 5).zero_pad(4)}"
+  off_step = "{steps / 2000}.{(steps % 2000 * 5 + 1 + Sim.below(4)).zero_pad(4)}"
+  with_tool(
+    () => for (option, prefix) in timed_options {
+      for good in [time, "{time}00"] {
+        expect complaint_about(option, "{prefix}{good}").contains("no such file")
+      }
+
+      for bad in [off_step, "{time}5", "{time}0000000000000000001"] {
+        message = complaint_about(option, "{prefix}{bad}")
+        expect message.starts_with("droop: {option} ") and message.contains("half milliseconds")
+      }
+    }
+  )
+}
+
+test "every option's time goes up to a billion seconds" with scenarios {
+  with_tool(
+    () => for (option, prefix) in timed_options {
+      expect complaint_about(option, "{prefix}1000000000").contains("no such file")
+      expect complaint_about(option, "{prefix}1000000000.0005").starts_with("droop: {option} ")
+    }
+  )
+}
+
 test "a repeating press wears the battery out" with scenarios {
   with_tool(() => {
     expect run_command("doorbell --capacity 0.01 --press ring@0+0.2").stdout.contains("is dead")
