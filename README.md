@@ -61,6 +61,8 @@ Charge, in picocoulombs
 | `--to PLACE` | `end` | Where a clip stops |
 | `--markers` | | Marks a clip's starts, resets and presses |
 
+Seconds have to be whole half milliseconds, as the log's are, up to 1,000,000,000.
+
 A precharge is taken from the battery, even one whose own voltage is lower, and the battery begins
 fully rested with what's left. That happens once, and takes no time. If it reaches `--restart-at`,
 the toy starts at `0.0000 s`, which is `start:1` for a clip. It's a wrong option if it needs more
@@ -88,8 +90,8 @@ Any of `--from`, `--to` and `--markers` saves just a clip of the sound, and need
 | `start:last`, `reset:last` | Its last one |
 | `end` | Its end line |
 
-All but the first may add or take away seconds, as in `reset:last+0.25` or `end-60`. Seconds have to
-be whole half milliseconds, up to 1,000,000,000. A place before 0 or past the end moves to there.
+All but the first may add or take away seconds, as in `reset:last+0.25` or `end-60`. A place before
+0 or past the end moves to there.
 
 A clip includes its first moment and not its last, and nothing is faded, so neighboring clips join
 exactly. It may begin at any time, even after 12.4 hours. If it and its markers are too large for a

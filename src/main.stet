@@ -16,7 +16,7 @@ import ./supervisor { Thresholds }
 import ./supply { Supply }
 import ./toy { Toy }
 import ./tune { Tune }
-import ./units { Seconds, Thousandths, steps_in }
+import ./units { Seconds, Thousandths, parse_seconds, steps_in }
 import ./wav
 
 // The ending and the account in the log are those of the toy that the options describe, which still
@@ -53,7 +53,7 @@ data Options {
   restart_at: Volts = 2.4,  // the higher threshold
   presses: List<Press>,  // press a button, as in fire@2.5, or fire@2.5+4 for every 4 s
   crossings: List<Crossing>,  // swap two address wires, as in 0:3
-  length: Seconds?,  // stop after this long, even if the toy is still going
+  length: Length?,  // stop after this long, even if the toy is still going (0 to 1000000000)
   from: Place?,  // save a clip that begins here, as in 2.5, start:3 or reset:1-10
   to: Place?,  // save a clip that stops here, as in reset:last+0.25 or end
   markers: Bool,  // save a clip with its starts, resets and presses marked
@@ -87,6 +87,19 @@ type Percent = Thousandths where 0 <= it <= 100
 type Volts = Thousandths where 0.001 <= it <= 4.5
 type PrechargeVolts = Thousandths where 0 <= it <= 4.5
 
+// As plain Seconds, a time with five decimal places would get cli's error, which doesn't say why.
+data Length { seconds: Seconds }
+
+Length is Shown {
+  fn text(self) -> Text { "{@seconds}" }
+}
+
+Length is FromText {
+  misfit = "must be 0 to 1000000000, in whole half milliseconds"
+
+  fn read(text: Str) -> Length? { Length { seconds: try parse_seconds(text) } }
+}
+
 fn Options.playback(self, take tune: Tune) -> Playback {
   claim succeeds == @presses.all(press => tune.buttons.has(press.button))
   claim if succeeds {
@@ -109,7 +122,7 @@ fn Options.playback(self, take tune: Tune) -> Playback {
   claim if succeeds { result.schedule.has_only(@presses, tune) }
 
   // Only a WAV file's size can cut the time short, and not even that for a clip.
-  spec asked = @length.map(length => steps_in(length)) else Size.largest()
+  spec asked = @length.map(length => steps_in(length.seconds)) else Size.largest()
   claim if succeeds {
     is_whole_sound = @out is not none and @from is none and @to is none and not @markers
     result.max_steps == if is_whole_sound { min(asked, recording.max_steps) } else { asked }
@@ -129,7 +142,7 @@ fn Options.playback(self, take tune: Tune) -> Playback {
 }
 
 fn Options.max_steps(self) -> Size {
-  wanted = @length.map(length => steps_in(length)) else Size.largest()
+  wanted = @length.map(length => steps_in(length.seconds)) else Size.largest()
   if @out is none or @wants_clip() { wanted } else { min(wanted, recording.max_steps) }
 }
 

@@ -222,6 +222,13 @@ test "--length and --press take half milliseconds, as the log has them" with sce
   })
 }
 
+test "a press can repeat at every step" with scenarios {
+  with_tool(() => {
+    log = run_command("doorbell --press ring@0.1+0.0005 --length 0.102").stdout
+    expect lines_with(log, "press").map(words => number(words[0])) == [1000, 1005, 1010, 1015]
+  })
+}
+
 test "a press between two half milliseconds is told why it's wrong" with scenarios {
   with_tool(() => {
     result = run_command("doorbell --press ring@0.2503")

@@ -1,6 +1,6 @@
 // The places where a clip can begin and end, such as 2.5, reset:1-10 or end.
 import ./playback { Event }
-import ./units { steps_per_second }
+import ./units { parse_seconds, steps_in, steps_per_second }
 
 pub type Switch = start | reset
 
@@ -12,10 +12,6 @@ pub data Place { landmark: Landmark, offset: Offset = 0, spelling: Text }
 
 const max_offset = 1_000_000_000 * steps_per_second
 type Offset = Int where -max_offset <= it <= max_offset
-
-// Seconds, as the log writes them.
-type LogSeconds = Decimal(4)
-const units_per_step = 10_000 / steps_per_second
 
 const signs = ascii_set("+-")
 
@@ -57,8 +53,7 @@ fn parse_landmark(name: Str) -> Landmark? {
 fn parse_steps(seconds: Str) -> Offset? {
   if seconds.find_in(signs) == 0 { return none }
 
-  count = (try LogSeconds.read(seconds)).units
-  if count % units_per_step == 0 { Offset.of(count / units_per_step) } else { none }
+  steps_in(try parse_seconds(seconds))
 }
 
 pub fn beginning() -> Place { Place { landmark: :beginning, spelling: "0" } }

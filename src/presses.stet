@@ -1,6 +1,6 @@
 // The button presses that the user asked for, and the order in which they fall due.
 import ./tune { Tune }
-import ./units { Seconds, Thousandths, steps_in }
+import ./units { Seconds, parse_seconds, steps_in }
 
 // Written horn@2.5 for one press, or horn@2.5+4 for another every four seconds after it.
 pub data Press { button: Text, at: Seconds, period: Period? }
@@ -14,14 +14,15 @@ Press is Shown {
 }
 
 pub Press is FromText {
-  misfit = "must be BUTTON@SECONDS, or BUTTON@SECONDS+PERIOD to repeat it"
+  misfit =
+    "must be BUTTON@SECONDS, or BUTTON@SECONDS+PERIOD to repeat it, in whole half milliseconds"
 
   fn read(text: Str) -> Press? {
     (button, times) = text.cut('@')
     (first, repeat) = (try times).cut('+')
-    at = try Seconds.of(try Thousandths.read(first))
+    at = try parse_seconds(first)
     period_text = repeat else return Press { button, at, period: none }
-    Press { button, at, period: try Period.of(try Thousandths.read(period_text)) }
+    Press { button, at, period: try Period.of(try parse_seconds(period_text)) }
   }
 }
 

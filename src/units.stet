@@ -16,12 +16,18 @@ pub type Microvolts = Int where 0 <= it <= full_voltage
 // This is far more than the largest battery holds.
 pub type Picocoulombs = Int where 0 <= it <= 1 << 60
 
-// The numbers that people write have up to three decimal places.
+// The numbers that people write have up to three decimal places, apart from times.
 pub type Thousandths = Decimal(3)
-pub type Seconds = Thousandths where 0 <= it <= 1_000_000_000
+
+// A time as the log writes it, which is a whole number of steps.
+pub type Seconds = TenThousandths where 0 <= it <= 1_000_000_000 and it.units % units_per_step == 0
+pub type TenThousandths = Decimal(4)
+const units_per_step = 10_000 / steps_per_second
+
+pub fn parse_seconds(text: Str) -> Seconds? { Seconds.of(try TenThousandths.read(text)) }
 
 pub fn steps_in(seconds: Seconds) -> Int {
-  claim result * step_micros == seconds.units * 1000
+  claim result * step_micros == seconds.units * 100
 
-  seconds.units * steps_per_second / 1000
+  seconds.units / units_per_step
 }
