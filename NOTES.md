@@ -1,12 +1,7 @@
 # Notes
 
 ## Open questions
-- What should `--precharge` do if it needs more charge than the battery holds? The ticket has the
-  capacitor at that voltage "whatever its size", with the charge taken from the battery. But
-  `--capacitor 1000000 --precharge 4.5` needs 4.5 coulombs, and the default battery has 2.52, so that
-  would break rule 1. For now it's a wrong option, with exit code 2, no log and an error that names
-  `--precharge`. The other choice is to give all that there is, and begin at a lower voltage than was
-  asked for.
+None.
 
 ## Rules that must always hold
 1. Every unit of charge that the battery began with is in the battery, in the capacitor or on the
@@ -74,7 +69,7 @@
 - Each line of the log reaches its terminal, pipe or file within about a second of being worked out,
   even while saving or for a clip, so long as the reader keeps up. Ctrl-C loses at most that last
   second's lines.
-- `-o` refuses pipes, and devices other than /dev/null, and even a link to that.
+- `-o` refuses pipes, devices other than /dev/null, and links to /dev/null.
 - Ctrl-C, SIGTERM and SIGHUP leave no unfinished file. A kill or a power cut may leave a hidden one,
   which the next save under that name removes.
 - A place's seconds are written as `--length`'s are, but with no sign of their own. So `-1`, `+1`
@@ -85,4 +80,5 @@
   By way of a symbolic link, the line comes after the save, and the new file stays if it's lost.
 - A clip that exactly fills a WAV file gets no warning.
 - Markers that share a sample stay separate. Their ids count from 1 in each file.
-- Apart from saving its own sound, a clip takes at most about three times as long as the log alone.
+- Apart from saving its own sound, which includes writing its markers, a clip takes at most about
+  three times as long as the log alone.

@@ -127,6 +127,9 @@ CR LF. The toy plays from the top each time it starts, and sleeps if it reaches 
 
 The settings shown are those that the toy starts with.
 
+The length of a note, slide or rest is rounded down to whole ticks of the toy's clock, which makes
+36,000 a second at 4.5 V. So very short notes run a little fast, by 3% for 0.01 beats at `tempo 1000`.
+
 ## Speed
 These are whole declines of a 150 mAh cell, saved and synced with their logs, on four cores with
 AVX-512 and a disk that takes 5 GB a second. Each needs about 3.5 MB of memory. On a slower disk,
