@@ -155,9 +155,9 @@ fn Fitting.contents(self) -> Contents {
 
 pub fn Clip.from(self) -> Size { @replay.playback.steps }
 
-pub fn Clip.header(self) -> List<u8> {
-  wav.header((@to - @from()) * samples_per_step, @contents.markers)
-}
+pub fn Clip.steps(self) -> Size { @to - @from() }
+
+pub fn Clip.header(self) -> List<u8> { wav.header(@steps() * samples_per_step, @contents.markers) }
 
 // Passes on its two chunks of markers, side by side and a piece at a time.
 pub fn Clip.write_markers<E>(self, add_cues: fn([u8]) fails E, add_labels: fn([u8]) fails E) {

@@ -208,7 +208,8 @@ fn record(playback: Playback, wav_file: Path) -> Int {
   claim before drafts.save(path, _) { identical(path, wav_file) }
   claim before io.save_with(path) { identical(path, wav_file) }
 
-  if drafts.save(wav_file, file => recording.write(playback, file)) is some(steps) { return steps }
+  saved = drafts.save(wav_file, file => recording.write(:whole(playback), file))
+  if saved is some(steps) { return steps }
 
   var reporter = Reporter(playback)
   while not reporter.is_finished { reporter.run() }
@@ -220,7 +221,7 @@ fn record(playback: Playback, wav_file: Path) -> Int {
 fn record_clip(playback: Playback, wav_file: Path, options: Options) -> Clip {
   proved require playback.steps == 0
 
-  claim never uses files except [drafts.save, recording.write_clip, drafts.Draft.sync, io.save_with]
+  claim never uses files except [drafts.save, recording.write, drafts.Draft.sync, io.save_with]
   claim before drafts.save(path, _) { identical(path, wav_file) }
   claim before io.save_with(path) { identical(path, wav_file) }
 
@@ -256,7 +257,7 @@ fn record_clip(playback: Playback, wav_file: Path, options: Options) -> Clip {
 
   // Its line is printed before the file has its name, so that a lost log leaves the old file.
   saved = drafts.save(wav_file, file => {
-    recording.write_clip(clip, file)
+    _ = recording.write(:clip(clip), file)
     file.sync()
     reporter.describe_clip(clip)
   })

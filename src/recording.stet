@@ -29,29 +29,56 @@ const max_held_label_bytes = 1 << 20
 // This many can keep up with the scout.
 const max_renderers = 3
 
-// Prints the log and records the sound, on several cores, and returns how many steps the toy ran.
-// The log is finished even if the file can't be.
+// What's to be recorded. A whole run hasn't begun yet, and a clip's log has been printed already.
+pub type Subject = whole(Playback) | clip(Clip)
+
+// What one core does for a recording.
+type Job = scout | keep_syncing | write_markers(read Clip) | render(first: Size)
+
+// Records the sound on several cores, and returns how many steps it has. A whole run's log is
+// printed on the way, and is finished even if the file can't be.
 //
 // The toy's steps have to be taken in order, so a scout runs ahead without making any sound, and
 // leaves a copy of the playback at the start of each section. A renderer plays that section again,
 // which is quicker than fetching its sounds from another core's cache.
-pub fn write(playback: Playback, file: Draft, section_steps: Size = steps_per_section) -> Int {
-  proved require playback.steps == 0
+pub fn write(subject: Subject, file: Draft, section_steps: Size = steps_per_section) -> Size {
+  proved require if subject is :whole(playback) { playback.steps == 0 }
 
   with Sections = Queue<Playback>.new(max_renderers),
       Unsynced = Queue<()>.new(1),
       Outcome = Results {} {
-    cores.each(2 + min(cores.count(), max_renderers), core => match core {
-      0 => scout(playback, section_steps)
-      1 => keep_syncing(file)
-      else => render_sections(file, 0)
+    jobs = jobs_for(subject)
+    cores.each(jobs.size, core => match jobs[core] {
+      :scout => scout(subject, section_steps)
+      :keep_syncing => keep_syncing(file)
+      :write_markers(clip) => write_markers(clip, file)
+      :render(first) => render_sections(file, first)
     })
 
-    steps = Outcome.steps()
-    file.resize(offset_of(steps))
-    file.write_at(0, wav.header(steps * samples_per_step))
+    Outcome.raise_failure()
+    (steps, markers) = match subject {
+      :whole(_) => (Outcome.run_steps(), wav.Markers {})
+      :clip(clip) => (clip.steps(), clip.contents.markers)
+    }
+
+    file.resize(offset_of(steps) + markers.size())
+    file.write_at(0, wav.header(steps * samples_per_step, markers))
     steps
   }
+}
+
+fn jobs_for(subject: Subject) -> List<Job> {
+  renderers = min(cores.count(), max_renderers)
+  var jobs: List<Job> = [:scout, :keep_syncing]
+  match subject {
+    :whole(_) => jobs.grow_by(renderers, :render(0))
+    :clip(clip) => {
+      jobs.push(:write_markers(clip))
+      jobs.grow_by(renderers, :render(clip.from()))
+    }
+  }
+
+  jobs
 }
 
 // Records on one core, for an output that has to be written in order. The header comes first, so
@@ -61,30 +88,13 @@ pub fn write_in_order<E>(playback: Playback, steps: Int, add: fn([u8]) fails E) 
   render_in_order(playback, add)
 }
 
-// Records a clip on several cores, as `write` does a whole run. Its log has been printed already.
-pub fn write_clip(clip: Clip, file: Draft, section_steps: Size = steps_per_section) {
-  with Sections = Queue<Playback>.new(max_renderers),
-      Unsynced = Queue<()>.new(1),
-      Outcome = Results {} {
-    cores.each(3 + min(cores.count(), max_renderers), core => match core {
-      0 => scout_clip(clip, section_steps)
-      1 => keep_syncing(file)
-      2 => write_markers(clip, file)
-      else => render_sections(file, clip.from())
-    })
-
-    file.resize(offset_of(Outcome.steps()) + clip.contents.markers.size())
-    file.write_at(0, clip.header())
-  }
-}
-
 pub fn write_clip_in_order<E>(
   clip: Clip,
   label_room: Size = max_held_label_bytes,
   add: fn([u8]) fails E,
 ) {
   add(clip.header())
-  render_in_order(clip.replay.playback.section(clip.to - clip.from()), add)
+  render_in_order(clip.replay.playback.section(clip.steps()), add)
 
   // The labels have to wait for the last cue. If they're too many to hold, they're played again.
   if clip.contents.markers.label_bytes <= label_room {
@@ -113,10 +123,13 @@ fn sections(take request: Request<Playback>) -> Response<Playback> { Sections.ha
 locked port Unsynced = Queue<()> { handle }
 fn unsynced(take request: Request<()>) -> Response<()> { Unsynced.handle(request) }
 
-locked port Outcome = Results { set_steps, set_failure, has_failed, steps }
-type Results { length: Int = 0, failure: io.Error? = none }
+// The first failure of any core's, and a whole run's length, which only the scout finds out.
+locked port Outcome = Results { set_run_steps, run_steps, set_failure, has_failed, raise_failure }
+type Results { length: Size = 0, failure: io.Error? = none }
 
-fn Results.set_steps(edit self, steps: Int) { @length = steps }
+fn Results.set_run_steps(edit self, steps: Size) { @length = steps }
+
+fn Results.run_steps(self) -> Size { @length }
 
 fn Results.set_failure(edit self, take failure: io.Error) {
   if @failure is none { @failure = failure }
@@ -124,12 +137,23 @@ fn Results.set_failure(edit self, take failure: io.Error) {
 
 fn Results.has_failed(self) -> Bool { @failure is not none }
 
-fn Results.steps(self) -> Int fails io.Error {
+fn Results.raise_failure(self) fails io.Error {
   if @failure is some(failure) { fail failure }
-  @length
 }
 
-fn scout(playback: Playback, section_steps: Size) {
+fn scout(subject: Subject, section_steps: Size) {
+  proved require if subject is :whole(playback) { playback.steps == 0 }
+
+  match subject {
+    :whole(playback) => scout_whole(playback, section_steps)
+    :clip(clip) => scout_clip(clip, section_steps)
+  }
+
+  queue.close(sections)
+  queue.close(unsynced)
+}
+
+fn scout_whole(playback: Playback, section_steps: Size) {
   proved require playback.steps == 0
 
   var reporter = Reporter(playback)
@@ -139,7 +163,7 @@ fn scout(playback: Playback, section_steps: Size) {
     reporter.run(section_steps)
   }
 
-  finish_scouting(reporter.playback.steps)
+  Outcome.set_run_steps(reporter.playback.steps)
 }
 
 fn scout_clip(clip: Clip, section_steps: Size) {
@@ -150,14 +174,6 @@ fn scout_clip(clip: Clip, section_steps: Size) {
     replay.skip_to(first)
     _ = queue.put(sections, replay.playback.section(min(section_steps, clip.to - first)))
   }
-
-  finish_scouting(clip.to - clip.from())
-}
-
-fn finish_scouting(steps: Size) {
-  Outcome.set_steps(steps)
-  queue.close(sections)
-  queue.close(unsynced)
 }
 
 // The file's sound begins at the step `first`.
@@ -169,7 +185,7 @@ fn render_sections(file: Draft, first: Size) {
 }
 
 fn write_markers(clip: Clip, file: Draft) {
-  var cues_at = offset_of(clip.to - clip.from())
+  var cues_at = offset_of(clip.steps())
   var labels_at = cues_at + clip.contents.markers.cue_chunk_size()
   clip.write_markers(
     cues => {

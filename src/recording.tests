@@ -14,7 +14,11 @@ fn recorded_in_order(playback: Playback) -> List<u8> {
 fn expect_sections_to_join(playback: Playback, section_steps: Size) {
   scenarios.run(
     () => {
-      _ = write(playback, Draft { file: io.open_to_write("out.wav") }, section_steps) catch _ {
+      _ = write(
+        :whole(playback),
+        Draft { file: io.open_to_write("out.wav") },
+        section_steps,
+      ) catch _ {
         return 1
       }
 
@@ -50,7 +54,7 @@ test "the lines that have been worked out are printed even while the disk hangs"
     () => {
       file = io.open_to_write("out.wav") catch _ { return 1 }
       _ = tasks.sleep(2s)
-      _ = write(playback, Draft { file }, section_steps) catch _ { return 1 }
+      _ = write(:whole(playback), Draft { file }, section_steps) catch _ { return 1 }
       0
     },
     autostart: false,
@@ -87,7 +91,7 @@ test "a clip has the whole recording's samples, and is the same on one core or s
 
   scenarios.run(
     () => {
-      write_clip(clip, Draft { file: io.open_to_write("out.wav") }, 20 + Int(size)) catch _ {
+      _ = write(:clip(clip), Draft { file: io.open_to_write("out.wav") }, 20 + Int(size)) catch _ {
         return 1
       }
 
