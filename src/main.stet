@@ -172,9 +172,9 @@ type Failure = bad_input(Text) | lost_sound(io.Error)
 fn run(tune_file: Path, out: Path?, options: Options) {
   source = io.read_text(tune_file) catch e { fail Failure.bad_input("{e}") }
   playback = options.playback(assembler.assemble(source))
-  wav_file = out else return print_log(playback)
+  wav_file = out else return report.print_log(playback)
   is_the_tune = io.is_same_file(tune_file, wav_file) catch e {
-    print_log(playback)
+    report.print_log(playback)
     fail Failure.lost_sound(e)
   }
 
@@ -193,13 +193,6 @@ fn run(tune_file: Path, out: Path?, options: Options) {
   if is_full { Log.line("droop: the sound stops where a WAV file is full") }
 }
 
-fn print_log(playback: Playback) {
-  proved require playback.steps == 0
-
-  var reporter = Reporter(playback)
-  while not reporter.is_finished and reporter.has_reader() { reporter.run() }
-}
-
 // Prints the log and saves the sound, and returns how many steps the toy ran.
 fn record(playback: Playback, wav_file: Path) -> Int {
   proved require playback.steps == 0
@@ -212,7 +205,7 @@ fn record(playback: Playback, wav_file: Path) -> Int {
   if saved is some(steps) { return steps }
 
   var reporter = Reporter(playback)
-  while not reporter.is_finished { reporter.run() }
+  reporter.run_to_end()
   io.save_with(wav_file, add => recording.write_in_order(playback, reporter.playback.steps, add))
   reporter.playback.steps
 }
@@ -237,18 +230,11 @@ fn record_clip(playback: Playback, wav_file: Path, options: Options) -> Clip {
       }
   }
 
-  edges = [options.from else places.beginning(), options.to else places.end()]
-  var reporter = Reporter(playback, edges)
-  while not reporter.is_finished {
-    invariant if reporter.is_finished {
-      any report.EventLog.finish(_, length, _, _) returned _ { length == reporter.playback.steps }
-    }
+  var reporter = Reporter(playback, options.from, options.to)
+  reporter.run_to_end()
 
-    reporter.run()
-  }
-
-  from = reporter.finders[0].step(reporter.playback.steps)
-  to = reporter.finders[1].step(reporter.playback.steps)
+  from = reporter.from.step(reporter.playback.steps)
+  to = reporter.to.step(reporter.playback.steps)
   if to <= from {
     fail Failure.bad_input("the clip is empty, since --to isn't after --from")
   }

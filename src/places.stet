@@ -103,6 +103,12 @@ pub fn Finder.new(take place: Place) -> Finder { Finder { place } }
 pub fn Finder.add_all(edit self, events: [Event]) {
   claim @events == old @events + events
 
+  // Every log has finders, so those with nothing to look for mustn't cost anything for each event.
+  if @place.landmark is :beginning | :end {
+    @events = proof_only(@events + events)
+    return
+  }
+
   for event in events { @add(event) }
 }
 

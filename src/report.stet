@@ -12,37 +12,64 @@ import ./units { Microvolts, step_micros, steps_per_second }
 // this much text, or has taken `steps_per_piece`.
 const bytes_per_piece = 1 << 14
 
+// A log that's printed by itself is played this many steps at a time, and can stop between them if
+// its reader has left. Any number would give the same log, so it needn't match a recording's
+// `steps_per_section`.
+const steps_per_round = 1 << 18
+
 pub data LostLog { cause: io.Error }
 
-// Plays a playback, and prints its log as it goes. It also finds any places that it's given.
+// Prints just the log, for as long as anyone reads it.
+pub fn print_log(playback: Playback) {
+  proved require playback.steps == 0
+
+  var reporter = Reporter(playback)
+  while not reporter.is_finished and not reporter.log.is_closed { reporter.run(steps_per_round) }
+}
+
+// Plays a playback, and prints its log as it goes. It also finds the two places of a clip, which
+// are the run's own beginning and end unless it's given others.
 pub type Reporter {
   pub readonly playback: Playback,
-  pub readonly finders: List<Finder>,
+  pub readonly from: Finder,
+  pub readonly to: Finder,
   log: EventLog = EventLog {},
   pub readonly is_finished: Bool = false,
 }
   // The log has been given every event, once and in order.
   claim @log.events == @playback.events()
-  claim every finder in @finders { finder.events == @playback.events() }
+  claim @from.events == @playback.events() and @to.events == @playback.events()
   // It holds no line back between calls, so nothing that its caller waits for can delay one.
   claim @log.text.is_empty()
   claim every method {
     identical(@playback.start, old @playback.start)
       and @playback.max_steps == old @playback.max_steps
-      and @finders.size == old @finders.size
-      and every at, finder in @finders { finder.place == (old @finders)[at].place }
+      and @from.place == old @from.place
+      and @to.place == old @to.place
   }
 
-pub fn Reporter.new(take playback: Playback, places: [Place] = []) -> Reporter {
+pub fn Reporter.new(take playback: Playback, from: Place? = none, to: Place? = none) -> Reporter {
   proved require playback.steps == 0
 
-  Reporter { playback, finders: places.map(place => Finder(place)) }
+  Reporter {
+    playback,
+    from: Finder(from else places.beginning()),
+    to: Finder(to else places.end()),
+  }
 }
 
-pub fn Reporter.has_reader(self) -> Bool { not @log.is_closed }
+// Plays whatever is left, even if the log's reader has gone.
+pub fn Reporter.run_to_end(edit self) {
+  claim if succeeds { @is_finished }
+  claim if succeeds and not old @is_finished {
+    any EventLog.finish(_, length, _, _) returned _ { length == @playback.steps }
+  }
+
+  while not @is_finished { @run(steps_per_round) }
+}
 
 // Plays up to this many more steps, and finishes the log if that's the end.
-pub fn Reporter.run(edit self, steps: Size = 1 << 18) {
+pub fn Reporter.run(edit self, steps: Size) {
   require not @is_finished
 
   claim before EventLog.finish(log, length, ending, supply) {
@@ -77,7 +104,8 @@ fn Reporter.run_piece(edit self, end: Int) {
   while @playback.steps < end and @playback.ending() is none and @log.text.size < bytes_per_piece {
     events = @playback.watch(end - @playback.steps)
     @log.add_all(events)
-    for edit finder in @finders { finder.add_all(events) }
+    @from.add_all(events)
+    @to.add_all(events)
   }
 
   @log.print()
