@@ -3,21 +3,19 @@ import io
 import system
 import ./assembler
 import ./battery { Battery, Condition }
-import ./clips { Clip }
-import ./drafts
 import ./interrupts { Interrupted }
 import ./places { NeverHappens, Place }
 import ./playback { Playback }
 import ./presses { Press, Schedule, UnknownButton }
 import ./recording
-import ./report { LostLog, Reporter }
+import ./report { LostLog }
 import ./rom { Crossing, Rom }
+import ./saving { ClipRequest, EmptyClip }
 import ./supervisor { Thresholds }
 import ./supply { Supply }
 import ./toy { Toy }
 import ./tune { Tune }
 import ./units { Seconds, Thousandths, parse_seconds, steps_in }
-import ./wav
 
 // The ending and the account in the log are those of the toy that the options describe, which still
 // has the tune and the starting charge that it was made with.
@@ -30,15 +28,11 @@ claim before report.EventLog.finish(_, steps, ending, supply) {
 }
 
 // The sound is never saved over the tune.
-claim before record(_, wav_file) {
+claim before saving.save(_, _, wav_file) {
   any io.read_text(tune_file, _) returned _ { io.is_same_file(tune_file, wav_file) returned false }
 }
 
-claim before record_clip(_, wav_file, _) {
-  any io.read_text(tune_file, _) returned _ { io.is_same_file(tune_file, wav_file) returned false }
-}
-
-claim never uses files except [files.read, record, record_clip]
+claim never uses files except [files.read, saving.save]
 
 // Plays a tune on a toy whose battery is dying, and prints a log of its resets.
 data Options {
@@ -157,6 +151,7 @@ fn run_command_line() -> u8 {
       assembler.Mistake(mistake) => complain(1, "{options.tune.text()}, {mistake}")
       UnknownButton(button) => complain(2, "the tune has no button called '{button.name}'")
       NeverHappens(place) => complain(2, "{place.name} never happens")
+      EmptyClip(_) => complain(2, "the clip is empty, since --to isn't after --from")
       Failure(:bad_input(message)) => complain(2, message)
       Failure(:lost_sound(cause)) => complain(3, "the sound wasn't saved: {cause}")
       LostLog(lost) => complain(3, "the log is incomplete: {lost.cause}")
@@ -170,6 +165,12 @@ fn run_command_line() -> u8 {
 type Failure = bad_input(Text) | lost_sound(io.Error)
 
 fn run(tune_file: Path, out: Path?, options: Options) {
+  claim before saving.save_clip(_, request, _) {
+    request.from == options.from
+      and request.to == options.to
+      and request.is_marked == options.markers
+  }
+
   source = io.read_text(tune_file) catch e { fail Failure.bad_input("{e}") }
   playback = options.playback(assembler.assemble(source))
   wav_file = out else return report.print_log(playback)
@@ -182,79 +183,16 @@ fn run(tune_file: Path, out: Path?, options: Options) {
 
   is_full = {
     if options.wants_clip() {
-      record_clip(playback, wav_file, options).is_cut_off
+      request = ClipRequest { from: options.from, to: options.to, is_marked: options.markers }
+      saving.save_clip(playback, request, wav_file)
     } else {
-      record(playback, wav_file) == recording.max_steps
+      saving.save_whole(playback, wav_file)
     }
   } catch io.Error(e) {
     fail Failure.lost_sound(e)
   }
 
   if is_full { Log.line("droop: the sound stops where a WAV file is full") }
-}
-
-// Prints the log and saves the sound, and returns how many steps the toy ran.
-fn record(playback: Playback, wav_file: Path) -> Int {
-  proved require playback.steps == 0
-
-  claim never uses files except [drafts.save, recording.write, io.save_with]
-  claim before drafts.save(path, _) { identical(path, wav_file) }
-  claim before io.save_with(path) { identical(path, wav_file) }
-
-  saved = drafts.save(wav_file, file => recording.write(:whole(playback), file))
-  if saved is some(steps) { return steps }
-
-  var reporter = Reporter(playback)
-  reporter.run_to_end()
-  io.save_with(wav_file, add => recording.write_in_order(playback, reporter.playback.steps, add))
-  reporter.playback.steps
-}
-
-// Prints the whole log, which settles where the clip is, and then saves that.
-fn record_clip(playback: Playback, wav_file: Path, options: Options) -> Clip {
-  proved require playback.steps == 0
-
-  claim never uses files except [drafts.save, recording.write, drafts.Draft.sync, io.save_with]
-  claim before drafts.save(path, _) { identical(path, wav_file) }
-  claim before io.save_with(path) { identical(path, wav_file) }
-
-  // The clip is of the toy in the log, between the places that were asked for.
-  claim before Clip.new(replayed, from, to, is_marked, room) {
-    identical(replayed, playback)
-      and is_marked == options.markers
-      and room == wav.room
-      and any report.EventLog.finish(_, length, _, _) returned _ {
-        events = playback.start.after(length).events
-        (if options.from is some(place) { place.is_at(from, events, length) } else { from == 0 })
-          and if options.to is some(place) { place.is_at(to, events, length) } else { to == length }
-      }
-  }
-
-  var reporter = Reporter(playback, options.from, options.to)
-  reporter.run_to_end()
-
-  from = reporter.from.step(reporter.playback.steps)
-  to = reporter.to.step(reporter.playback.steps)
-  if to <= from {
-    fail Failure.bad_input("the clip is empty, since --to isn't after --from")
-  }
-
-  clip = Clip(playback, from, to, options.markers)
-
-  // Its line is printed before the file has its name, so that a lost log leaves the old file.
-  saved = drafts.save(wav_file, file => {
-    _ = recording.write(:clip(clip), file)
-    file.sync()
-    reporter.describe_clip(clip)
-  })
-
-  if saved is none {
-    // This holds back the last bytes until it ends, so only then is the line known to be true.
-    io.save_with(wav_file, add => recording.write_clip_in_order(clip, add))
-    as_cleanup(() => reporter.describe_clip(clip))
-  }
-
-  clip
 }
 
 fn complain(exit_code: u8, message: Str) -> u8 {
