@@ -15,7 +15,10 @@ import ./supervisor { Thresholds }
 import ./supply { Supply }
 import ./toy { Toy }
 import ./tune { Tune }
-import ./units { Seconds, Thousandths, parse_seconds, steps_in }
+import ./units {
+  Length, MilliampHours, Percent, ThresholdVolts, Volts, microamp_hours_in, microvolts_in,
+  millionths_in, steps_in,
+}
 
 // The ending and the account in the log are those of the toy that the options describe, which still
 // has the tune and the starting charge that it was made with.
@@ -42,9 +45,9 @@ data Options {
   charge: Percent = 100,  // how full the battery is
   resistance: battery.Ohms = 8,  // its resistance when full, which grows as it empties
   capacitor: supply.Microfarads = 2200,  // the storage capacitor; larger stutters more slowly
-  precharge: PrechargeVolts = 0,  // the capacitor's voltage at time 0, charged from the battery
-  reset_below: Volts = 1.6,  // the lower threshold
-  restart_at: Volts = 2.4,  // the higher threshold
+  precharge: Volts = 0,  // the capacitor's voltage at time 0, charged from the battery
+  reset_below: ThresholdVolts = 1.6,  // the lower threshold
+  restart_at: ThresholdVolts = 2.4,  // the higher threshold
   presses: List<Press>,  // press a button, as in fire@2.5, or fire@2.5+4 for every 4 s
   crossings: List<Crossing>,  // swap two address wires, as in 0:3
   length: Length?,  // stop after this long, even if the toy is still going (0 to 1000000000)
@@ -55,8 +58,7 @@ data Options {
   where reset_below < restart_at, "--reset-below has to be less than --restart-at",
     out is not none or (from is none and to is none and not markers),
     "--from, --to and --markers need -o",
-    // Both sides are in picocoulombs.
-    precharge.units * 1000 * capacitor <= capacity.units * charge.units * 36_000,
+    microvolts_in(precharge) * capacitor <= battery_of(capacity, charge, resistance).charge(),
     "--precharge needs more charge than the battery holds, with this --capacitor"
 
 Options is cli.Cli {
@@ -76,26 +78,18 @@ Options is cli.Cli {
   to as "--to PLACE"
 }
 
-type MilliampHours = Thousandths where 0.001 <= it <= 3000
-type Percent = Thousandths where 0 <= it <= 100
-type Volts = Thousandths where 0.001 <= it <= 4.5
-type PrechargeVolts = Thousandths where 0 <= it <= 4.5
-
-// As plain Seconds, a time with five decimal places would get cli's error, which doesn't say why.
-data Length { seconds: Seconds }
-
-Length is Shown {
-  fn text(self) -> Text { "{@seconds}" }
-}
-
-Length is FromText {
-  misfit = "must be 0 to 1000000000, in whole half milliseconds"
-
-  fn read(text: Str) -> Length? { Length { seconds: try parse_seconds(text) } }
+fn battery_of(capacity: MilliampHours, charge: Percent, resistance: battery.Ohms) -> Battery {
+  Battery(Condition {
+    capacity: microamp_hours_in(capacity),
+    fill: millionths_in(charge),
+    fresh_resistance: resistance,
+  })
 }
 
 fn Options.playback(self, take tune: Tune) -> Playback {
   claim succeeds == @presses.all(press => tune.buttons.has(press.button))
+
+  // This has its own conversions, so that it can catch a slip in those of src/units.stet.
   claim if succeeds {
     toy = result.toy
     result.steps == 0
@@ -122,15 +116,10 @@ fn Options.playback(self, take tune: Tune) -> Playback {
     result.max_steps == if is_whole_sound { min(asked, recording.max_steps) } else { asked }
   }
 
-  condition = Condition {
-    capacity: @capacity.units,
-    fill: @charge.units * 10,
-    fresh_resistance: @resistance,
-  }
-
-  thresholds = Thresholds { low: @reset_below.units * 1000, high: @restart_at.units * 1000 }
+  thresholds = Thresholds { low: microvolts_in(@reset_below), high: microvolts_in(@restart_at) }
   schedule = Schedule(@presses, tune)
-  power = Supply(Battery(condition), @capacitor, @precharge.units * 1000)
+  cell = battery_of(@capacity, @charge, @resistance)
+  power = Supply(cell, @capacitor, microvolts_in(@precharge))
   toy = Toy(Rom(tune, @crossings), thresholds, power)
   Playback(toy, schedule, @max_steps())
 }

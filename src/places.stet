@@ -1,6 +1,6 @@
 // The places where a clip can begin and end, such as 2.5, reset:1-10 or end.
 import ./playback { Event }
-import ./units { parse_seconds, steps_in, steps_per_second }
+import ./units { max_time_in_steps, parse_seconds, steps_in }
 
 pub type Switch = start | reset
 
@@ -10,8 +10,7 @@ pub type Landmark = beginning | nth(Switch, Int) | last(Switch) | end
 // Some steps after a landmark, or before it.
 pub data Place { landmark: Landmark, offset: Offset = 0, spelling: Text }
 
-const max_offset = 1_000_000_000 * steps_per_second
-type Offset = Int where -max_offset <= it <= max_offset
+type Offset = Int where -max_time_in_steps <= it <= max_time_in_steps
 
 const signs = ascii_set("+-")
 
