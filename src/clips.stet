@@ -6,7 +6,7 @@ import ./mixer { bytes_per_step }
 import ./playback {
   Event, Model, Playback, events_are_in_order, events_keep_their_times, resets_in,
 }
-import ./replays { Label, Marker, Replay }
+import ./replays { MarkerName, Marker, Replay }
 import ./units { samples_per_step }
 import ./wav
 
@@ -39,8 +39,8 @@ spec fn Contents.fit(self, steps: Int, room: Int) -> Bool {
 }
 
 fn Contents.add(edit self, marker: Marker, is_marked: Bool) {
-  if marker.label is :reset(_) { @resets += 1 }
-  if is_marked { @markers.add(marker.label.name()) }
+  if marker.name is :reset(_) { @resets += 1 }
+  if is_marked { @markers.add(marker.name.text()) }
 }
 
 // Finds the clip between two steps that a run reaches, or as much of it as fits in `room` bytes.
@@ -130,7 +130,7 @@ type Fitting {
 
 fn Fitting.add(edit self, marker: Marker, event: ProofOnly<Event>) {
   proved require @latest_step <= marker.step == event.step
-  proved require (marker.label is :reset(_)) == (event.kind is :reset(_))
+  proved require (marker.name is :reset(_)) == (event.kind is :reset(_))
 
   claim @events == old @events + [event]
   claim @end <= old @end and (@is_marked or @end == old @end)
@@ -160,14 +160,14 @@ pub fn Clip.steps(self) -> Size { @to - @from() }
 pub fn Clip.header(self) -> List<u8> { wav.header(@steps() * samples_per_step, @contents.markers) }
 
 // Passes on its two chunks of markers, side by side and a piece at a time.
-pub fn Clip.write_markers<E>(self, add_cues: fn([u8]) fails E, add_labels: fn([u8]) fails E) {
+pub fn Clip.write_markers<E>(self, add_cues: fn([u8]) fails E, add_names: fn([u8]) fails E) {
   spec all = @replay.playback.start.after(@to).events
   spec first = @replay.playback.events().size
 
-  // Each of its events gets one cue and one label, whose id is its place among them.
+  // Each of its events gets one cue and one name, whose id is its position among them.
   claim if succeeds {
     wav.add_cue.calls.size == @contents.markers.count
-      and wav.add_label.calls.size == @contents.markers.count
+      and wav.add_name.calls.size == @contents.markers.count
   }
 
   claim before wav.add_cue(_, id, sample) {
@@ -176,36 +176,36 @@ pub fn Clip.write_markers<E>(self, add_cues: fn([u8]) fails E, add_labels: fn([u
       and sample == (@events()[id - 1].step - @from()) * samples_per_step
   }
 
-  claim before wav.add_label(_, id, name) {
-    id == wav.add_label.calls.size + 1
-      and any Label.name(label) returned given {
-        name == given and label.names(all, first + id - 1)
+  claim before wav.add_name(_, id, name) {
+    id == wav.add_name.calls.size + 1
+      and any MarkerName.text(marker_name) returned given {
+        name == given and marker_name.is_for(all, first + id - 1)
       }
   }
 
   if @contents.markers.count == 0 { return }
 
-  var cues = @contents.markers.open_cues(), labels = @contents.markers.open_labels()
+  var cues = @contents.markers.open_cues(), names = @contents.markers.open_names()
   var replay = copy @replay, id: u32 = 0
   while id < @contents.markers.count {
     spec passed = replay.playback.events().size
 
     invariant @from() <= replay.playback.steps <= @to and passed == first + id
-    invariant wav.add_cue.calls.size == id and wav.add_label.calls.size == id
+    invariant wav.add_cue.calls.size == id and wav.add_name.calls.size == id
 
     markers = replay.play_toward(@to)
     proof events_keep_their_times(@replay.playback.start, replay.playback.steps, @to)
     for marker in markers {
-      invariant wav.add_cue.calls.size == id and wav.add_label.calls.size == id
+      invariant wav.add_cue.calls.size == id and wav.add_name.calls.size == id
 
       id += 1
       wav.add_cue(edit cues, id, (marker.step - @from()) * samples_per_step)
-      wav.add_label(edit labels, id, marker.label.name())
+      wav.add_name(edit names, id, marker.name.text())
     }
 
     add_cues(cues)
-    add_labels(labels)
+    add_names(names)
     cues.clear()
-    labels.clear()
+    names.clear()
   }
 }

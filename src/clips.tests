@@ -54,9 +54,9 @@ test "any clip is the longest that fits, and marks just its own events" (is_mark
   expect (clip.from(), clip.to, clip.is_cut_off) == (from, end, end < to)
   expect clip.contents.resets == inside.count(((_, name)) => name.starts_with("reset"))
 
-  var cues = List<u8>(), labels = List<u8>()
-  clip.write_markers(bytes => cues.extend(bytes), bytes => labels.extend(bytes))
-  file = concat([clip.header(), List.filled(48 * (end - from), u8(0)), cues, labels])
+  var cues = List<u8>(), names = List<u8>()
+  clip.write_markers(bytes => cues.extend(bytes), bytes => names.extend(bytes))
+  file = concat([clip.header(), List.filled(48 * (end - from), u8(0)), cues, names])
   marked = inside.filter(_ => is_marked).map(((step, name)) => (24 * (step - from), name))
   expect markers_in(file) == marked
 }

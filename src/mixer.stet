@@ -311,7 +311,7 @@ spec fn Halves.whole(self, k: Int) -> Int {
 
 inline fn high_half(number: u32) -> u16 { u16(number >> 16) }
 
-inline fn top_byte(number: u16) -> Place { i16(number >> 8) }
+inline fn top_byte(number: u16) -> CyclePoint { i16(number >> 8) }
 
 // 2^24 / rate, rounded down. Vectors can only divide floats, whose rounding never reaches the next
 // whole number here.
@@ -329,29 +329,29 @@ inline fn scaled(level: i16, gain: i16) -> i16 {
 inline fn code(voice: Voice) -> u16 { u16(Int(voice)) }
 
 // How many 256ths of its cycle a wave has been through.
-type Place = i16 where 0 <= it <= 255
+type CyclePoint = i16 where 0 <= it <= 255
 
 // Takes the two halves of a phase, whose low 20 bits go around once a cycle.
 inline fn wave(voice: u16, high: u16, low: u16) -> Wave {
-  place = i16(((high & 15) << 4) | (low >> 12))
+  point = i16(((high & 15) << 4) | (low >> 12))
   if voice == code(:square) {
     if (high & 8) == 0 { 96 } else { -96 }
   } else if voice == code(:pulse) {
     // The two levels average zero, so that a note doesn't begin with a thump.
     if (high & 12) == 0 { 126 } else { -42 }
   } else if voice == code(:triangle) {
-    triangle(place)
+    triangle(point)
   } else if voice == code(:saw) {
-    saw(place)
+    saw(point)
   } else {
     // A new random level, sixteen times a cycle.
     saw(top_byte(hash(high)))
   }
 }
 
-inline fn triangle(place: Place) -> Wave { 127 - i16((2 * place - 255).abs()) }
+inline fn triangle(point: CyclePoint) -> Wave { 127 - i16((2 * point - 255).abs()) }
 
-inline fn saw(place: Place) -> Wave { place - 128 }
+inline fn saw(point: CyclePoint) -> Wave { point - 128 }
 
 inline fn hash(number: u32) -> u16 {
   mixed = number *% 0x9E37_79B1

@@ -42,18 +42,18 @@ fn PlainMixer.dac(self) -> Int {
   }
 }
 
-// Each wave takes a phase whose low 20 bits are its place in the cycle.
+// Each wave takes a phase whose low 20 bits are its point in the cycle.
 fn plain_square(phase: u32) -> i32 {
-  if place(phase) < 128 { 96 } else { -96 }
+  if cycle_point(phase) < 128 { 96 } else { -96 }
 }
 
 fn plain_pulse(phase: u32) -> i32 {
-  if place(phase) < 64 { 126 } else { -42 }
+  if cycle_point(phase) < 64 { 126 } else { -42 }
 }
 
-fn plain_triangle(phase: u32) -> i32 { 127 - i32((2 * place(phase) - 255).abs()) }
+fn plain_triangle(phase: u32) -> i32 { 127 - i32((2 * cycle_point(phase) - 255).abs()) }
 
-fn plain_saw(phase: u32) -> i32 { place(phase) - 128 }
+fn plain_saw(phase: u32) -> i32 { cycle_point(phase) - 128 }
 
 // A new random level, sixteen times a cycle.
 fn plain_noise(phase: u32) -> i32 {
@@ -61,7 +61,7 @@ fn plain_noise(phase: u32) -> i32 {
   i32(((mixed ^ (mixed >> 15)) *% 0x85EB_CA6B) >> 24) - 128
 }
 
-fn place(phase: u32) -> i32 { i32((phase >> 12) & 255) }
+fn cycle_point(phase: u32) -> i32 { i32((phase >> 12) & 255) }
 
 // The whine of the gears, the buzz of the brushes, and some grit.
 fn motor_wave(angle: u32) -> i32 {

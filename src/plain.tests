@@ -116,9 +116,9 @@ pub data PlainChip {
   note: Note? = none,
   envelope: Int = 0,
   fade: Fade = :slow,
-  volume: Int = 15,
+  next_volume: Int = 15,
   note_volume: Int = 15,
-  voice: Voice = :square,
+  next_voice: Voice = :square,
   note_voice: Voice = :square,
   pitch: Int = 0,
   lamps: Int = 0,
@@ -149,18 +149,18 @@ fn PlainChip.fetch(edit self, rom: Rom) {
   match instruction {
     :note(note) => {
       (@note, @envelope, length) = (some(note), 65_536, note.length)
-      (@note_volume, @note_voice) = (@volume, @voice)
+      (@note_volume, @note_voice) = (@next_volume, @next_voice)
     }
     :rest(ticks) => (@envelope, length) = (0, ticks)
-    :voice(voice) => @voice = voice
+    :voice(voice) => @next_voice = voice
     :fade(fade) => @fade = fade
-    :volume(volume) => @volume = volume
+    :volume(volume) => @next_volume = volume
     :lamps(count) => @lamps = count
     :motor(is_on) => @is_motor_on = is_on
     :jump(address) => @next_address = address
     :sleep => self = PlainChip { is_asleep: true, next_address: @next_address }
   }
 
-  if @volume < @note_volume { @note_volume = @volume }
+  if @next_volume < @note_volume { @note_volume = @next_volume }
   @ticks_left += length
 }

@@ -120,14 +120,14 @@ fn Playback.play(edit self, steps: Size, edit sounds: [Sound]) -> List<Event> {
   claim old @steps <= @steps <= old @steps + steps
   claim if steps > 0 and (old self).ending() is none { @steps > old @steps }
   claim @events() == (old self).events() + result
-  claim @has_recorded(sounds, old @steps)
+  claim @was_heard_in(sounds, old @steps)
 
   first = @steps
   end = min(first + steps, @max_steps)
   var events = List<Event>()
   while @steps < end and @ending() is none and events.size < events_per_batch {
     // So far, it has the model's sounds and events.
-    invariant @has_recorded(sounds, first) and @events() == (old self).events() + events
+    invariant @was_heard_in(sounds, first) and @events() == (old self).events() + events
 
     heard = min(@steps - first, sounds.size)
     @advance(end, edit sounds[heard..], edit events)
@@ -144,7 +144,7 @@ inline fn Playback.advance(edit self, end: Size, edit sounds: [Sound], edit even
   claim @toy.supply.stored() <= (old @toy.supply).stored()
   claim never panics
   claim old @steps < @steps <= end
-  claim @has_recorded(sounds, old @steps)
+  claim @was_heard_in(sounds, old @steps)
   claim (old events).is_prefix_of(events)
     and @events() == (old self).events() + events[old events.size..]
 

@@ -24,7 +24,7 @@ const steps_per_batch = 256
 const bytes_per_batch = steps_per_batch * bytes_per_step
 
 // This is enough for about 40,000 markers.
-const max_held_label_bytes = 1 << 20
+const max_held_name_bytes = 1 << 20
 
 // This many can keep up with the scout.
 const max_renderers = 3
@@ -90,17 +90,17 @@ pub fn write_in_order<E>(playback: Playback, steps: Int, add: fn([u8]) fails E) 
 
 pub fn write_clip_in_order<E>(
   clip: Clip,
-  label_room: Size = max_held_label_bytes,
+  name_room: Size = max_held_name_bytes,
   add: fn([u8]) fails E,
 ) {
   add(clip.header())
   render_in_order(clip.replay.playback.section(clip.steps()), add)
 
-  // The labels have to wait for the last cue. If they're too many to hold, they're played again.
-  if clip.contents.markers.label_bytes <= label_room {
-    var labels = List<u8>()
-    clip.write_markers(add, piece => labels.extend(piece))
-    add(labels)
+  // The names have to wait for the last cue. If they're too many to hold, they're played again.
+  if clip.contents.markers.name_bytes <= name_room {
+    var names = List<u8>()
+    clip.write_markers(add, piece => names.extend(piece))
+    add(names)
   } else {
     clip.write_markers(add, _ => {})
     clip.write_markers(_ => {}, add)
@@ -186,15 +186,15 @@ fn render_sections(file: Draft, first: Size) {
 
 fn write_markers(clip: Clip, file: Draft) {
   var cues_at = offset_of(clip.steps())
-  var labels_at = cues_at + clip.contents.markers.cue_chunk_size()
+  var names_at = cues_at + clip.contents.markers.cue_chunk_size()
   clip.write_markers(
     cues => {
       file.write_at(cues_at, cues)
       cues_at += cues.size
     },
-    labels => {
-      file.write_at(labels_at, labels)
-      labels_at += labels.size
+    names => {
+      file.write_at(names_at, names)
+      names_at += names.size
     },
   ) catch io.Error(e) {
     Outcome.set_failure(e)

@@ -86,7 +86,7 @@ test "a clip has the whole recording's samples, and is the same on one core or s
   to = length - Sim.below(length - from)
   clip = Clip(playback, from, to, is_marked)
   var in_order = List<u8>()
-  write_clip_in_order(clip, label_room: Sim.below(400), piece => in_order.extend(piece))
+  write_clip_in_order(clip, name_room: Sim.below(400), piece => in_order.extend(piece))
   expect in_order[44..][..in_order.load_le32(40)] == whole[48 * from..48 * to]
 
   scenarios.run(

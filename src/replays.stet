@@ -3,14 +3,14 @@ import ./interrupts
 import ./playback { Event, Playback, resets_in, starts_in }
 
 // A replay looks for a signal at least this often.
-const steps_per_batch = 1 << 16
+const steps_per_signal_check = 1 << 16
 
-pub data Marker { step: Size, label: Label }
+pub data Marker { step: Size, name: MarkerName }
 
 // Starts and resets are numbered through the whole run, from 1.
-pub type Label = start(Int) | reset(Int) | press(button: Text)
+pub type MarkerName = start(Int) | reset(Int) | press(button: Text)
 
-pub fn Label.name(self) -> Text {
+pub fn MarkerName.text(self) -> Text {
   match self {
     :start(number) => "start {number}"
     :reset(number) => "reset {number}"
@@ -18,8 +18,8 @@ pub fn Label.name(self) -> Text {
   }
 }
 
-// Whether it's the label for the event at this place in a run's list.
-pub spec fn Label.names(self, events: [Event], at: Int) -> Bool {
+// Whether it's the name for the event at this index in a run's list.
+pub spec fn MarkerName.is_for(self, events: [Event], at: Int) -> Bool {
   0 <= at < events.size and match events[at].kind {
     :start(_) => self is :start(number) and number == starts_in(events[..at]) + 1
     :reset(_) => self is :reset(number) and number == resets_in(events[..at]) + 1
@@ -28,7 +28,7 @@ pub spec fn Label.names(self, events: [Event], at: Int) -> Bool {
 }
 
 pub spec fn Marker.marks(self, events: [Event], at: Int) -> Bool {
-  @label.names(events, at) and @step == events[at].step
+  @name.is_for(events, at) and @step == events[at].step
 }
 
 pub type Replay { pub readonly playback: Playback, starts: Int = 0, resets: Int = 0 }
@@ -64,14 +64,14 @@ pub fn Replay.play_toward(edit self, step: Size) -> List<Marker> {
 
   interrupts.check()
   var markers = List<Marker>()
-  events = @playback.watch(min(step - @playback.steps, steps_per_batch))
+  events = @playback.watch(min(step - @playback.steps, steps_per_signal_check))
   spec all = @playback.events()
   for event in take events {
     invariant @starts == starts_in(all[..passed.size + markers.size])
     invariant @resets == resets_in(all[..passed.size + markers.size])
     invariant every at, marker in markers { marker.marks(all, passed.size + at) }
 
-    label: Label = match take event.kind {
+    name: MarkerName = match take event.kind {
       :start(_) => {
         @starts += 1
         :start(@starts)
@@ -83,7 +83,7 @@ pub fn Replay.play_toward(edit self, step: Size) -> List<Marker> {
       :press(button, _) => :press(button)
     }
 
-    markers.push(Marker { step: event.step, label })
+    markers.push(Marker { step: event.step, name })
   }
 
   markers

@@ -84,7 +84,7 @@ pub fn expect_same_state(toy: Toy, plain: PlainToy) {
   expect toy.oscillator.phase == plain.phase
   expect toy.motor.angle == plain.angle and toy.motor.speed() == plain.motor_speed()
   expect toy.sequencer.next_address == plain.chip.next_address
-  expect toy.sequencer.voice == plain.chip.note_voice
+  expect toy.sequencer.note_voice == plain.chip.note_voice
   expect toy.sequencer.pitch == plain.chip.pitch
   expect toy.sequencer.loudness() == plain.chip.loudness()
 }
@@ -113,12 +113,12 @@ pub fn markers_in(file: [u8]) -> List<(Int, Text)> {
 
   var markers = List<(Int, Text)>(), at = 12
   for index in 0..count {
-    (cue, label) = (chunks[12 + 24 * index..], list[at..])
-    size = Int(label.load_le32(4))
-    expect Int(cue.load_le32(0)) == index + 1 and Int(label.load_le32(8)) == index + 1
-    expect cue.load_le32(4) == cue.load_le32(20) and label.starts_with("labl")
-    expect label[7 + size] == 0
-    markers.push((Int(cue.load_le32(20)), label[12..7 + size].utf8_lossy()))
+    (cue, entry) = (chunks[12 + 24 * index..], list[at..])
+    size = Int(entry.load_le32(4))
+    expect Int(cue.load_le32(0)) == index + 1 and Int(entry.load_le32(8)) == index + 1
+    expect cue.load_le32(4) == cue.load_le32(20) and entry.starts_with("labl")
+    expect entry[7 + size] == 0
+    markers.push((Int(cue.load_le32(20)), entry[12..7 + size].utf8_lossy()))
     at += 8 + size.round_up(2)
   }
 

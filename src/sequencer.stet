@@ -20,8 +20,8 @@ pub type Sequencer {
   envelope: Level = 0,
   fade: Loss = loss_per_tick(:slow),
   // The latest note's volume and voice, and those that the next note will begin with.
-  volume: Volume = max_volume,
-  pub readonly voice: Voice = :square,
+  note_volume: Volume = max_volume,
+  pub readonly note_voice: Voice = :square,
   next_volume: Volume = max_volume,
   next_voice: Voice = :square,
   pub readonly pitch: Pitch = 0,
@@ -34,7 +34,7 @@ pub type Sequencer {
   claim if @is_asleep {
     @envelope == 0
       and @pitch == 0
-      and @voice == :square
+      and @note_voice == :square
       and @slide is none
       and @lamps == 0
       and not @is_motor_on
@@ -52,7 +52,7 @@ pub fn Sequencer.new() -> Sequencer {
 pub fn Sequencer.starting_at(address: u16) -> Sequencer { Sequencer { next_address: address } }
 
 // How hard the speaker is driven.
-pub fn Sequencer.loudness(self) -> Level { Int(u32(@envelope * @volume) / max_volume) }
+pub fn Sequencer.loudness(self) -> Level { Int(u32(@envelope * @note_volume) / max_volume) }
 
 pub fn Sequencer.run(edit self, ticks: StepTicks, rom: Rom) {
   // Each tick counts toward just one instruction, and the next is read when that one's are used up.
@@ -68,12 +68,12 @@ pub fn Sequencer.run(edit self, ticks: StepTicks, rom: Rom) {
 
   // No command makes a ringing note louder, or changes its voice.
   claim if not (old self).begins_note(ticks, rom) { @loudness() <= (old self).loudness() }
-  claim if not (old self).begins_note(ticks, rom) { @is_asleep or @voice == old @voice }
+  claim if not (old self).begins_note(ticks, rom) { @is_asleep or @note_voice == old @note_voice }
 
   // A note begins with the volume and the voice that were last set.
   spec fetched = (old self).fetch_in(ticks, rom)
   claim if fetched is some(:note(_)) {
-    @loudness() == full_level * old @next_volume / max_volume and @voice == old @next_voice
+    @loudness() == full_level * old @next_volume / max_volume and @note_voice == old @next_voice
   }
 
   claim if not @is_asleep {
@@ -142,14 +142,14 @@ fn Sequencer.execute(edit self, instruction: Instruction) {
   match instruction {
     :note(note) => {
       @envelope = full_level
-      (@volume, @voice) = (@next_volume, @next_voice)
+      (@note_volume, @note_voice) = (@next_volume, @next_voice)
       @pitch = note.from
       if note.to != note.from { @slide = note }
     }
     :rest(_) => @envelope = 0
     :voice(voice) => @next_voice = voice
     :fade(fade) => @fade = loss_per_tick(fade)
-    :volume(volume) => (@volume, @next_volume) = (min(@volume, volume), volume)
+    :volume(volume) => (@note_volume, @next_volume) = (min(@note_volume, volume), volume)
     :lamps(count) => @lamps = count
     :motor(is_on) => @is_motor_on = is_on
     :jump(address) => @next_address = address

@@ -12,7 +12,7 @@ pub inline fn Toy.run(edit self, max_steps: Size, edit sounds: [Sound]) -> Size 
   claim 1 <= result <= max_steps
   claim identical(self, (old self).after(result))
   claim (old self).is_uneventful_for(result - 1)
-  claim (old self).is_recorded_in(sounds, result)
+  claim (old self).is_heard_in(sounds, result)
   claim if old @is_on and (old self).is_pressed() { result == 1 }
   claim @supply.stored() <= (old @supply).stored()
   claim if not @is_on { @voltage < @thresholds.high }
@@ -22,7 +22,7 @@ pub inline fn Toy.run(edit self, max_steps: Size, edit sounds: [Sound]) -> Size 
   proof stand_in_steps_alike(self, (old self).after(steps))
   @step()
   prove identical(self, before.stepped())
-  record(edit sounds, steps, @sound())
+  set_sound(edit sounds, steps, @sound())
   steps + 1
 }
 
@@ -40,7 +40,7 @@ pub spec fn Toy.looks_like(self, other: Toy) -> Bool {
 }
 
 // Whether these begin with the sounds of its next steps, as far as there's room.
-pub spec fn Toy.is_recorded_in(self, sounds: [Sound], steps: Int) -> Bool {
+pub spec fn Toy.is_heard_in(self, sounds: [Sound], steps: Int) -> Bool {
   every at in 0..min(steps, sounds.size) { sounds[at] == @after(at).next_sound() }
 }
 
@@ -52,7 +52,7 @@ fn Toy.run_stretch(edit self, max_steps: Size, edit sounds: [Sound]) -> Size {
   claim never panics
   claim result <= max_steps and @stands_for((old self).after(result))
   claim (old self).is_uneventful_for(result)
-  claim (old self).is_recorded_in(sounds, result)
+  claim (old self).is_heard_in(sounds, result)
 
   // Passing `is_turning` as a literal leaves the motor's code out of the loops that don't need it.
   is_turning = @sequencer.is_motor_on or not @motor.is_at_rest()
@@ -83,7 +83,7 @@ inline fn Toy.stay_off(edit self, max_steps: Size, edit sounds: [Sound], is_turn
   claim never panics
   claim result <= max_steps and @stands_for((old self).after(result))
   claim (old self).is_uneventful_for(result)
-  claim (old self).is_recorded_in(sounds, result)
+  claim (old self).is_heard_in(sounds, result)
 
   high = @thresholds.high
   clock_phase = u16(@oscillator.phase)
@@ -92,7 +92,7 @@ inline fn Toy.stay_off(edit self, max_steps: Size, edit sounds: [Sound], is_turn
     spec toy = (old self).after(steps)
 
     invariant (old self).is_uneventful_for(steps)
-    invariant (old self).is_recorded_in(sounds, steps)
+    invariant (old self).is_heard_in(sounds, steps)
     invariant identical(toy.supply, feed.supply()) and toy.motor == motor
     invariant is_turning or motor.is_at_rest()
     invariant toy.oscillator == @oscillator and toy.tone_phase == @tone_phase
@@ -103,7 +103,7 @@ inline fn Toy.stay_off(edit self, max_steps: Size, edit sounds: [Sound], is_turn
     if offer.voltage >= high or (is_turning and motor.is_about_to_stop()) { break }
 
     proof step_while_off(toy)
-    record(edit sounds, steps, Sound {
+    set_sound(edit sounds, steps, Sound {
       clock_phase,
       motor_speed: if is_turning { coast(edit motor) } else { 0 },
     })
@@ -128,7 +128,7 @@ inline fn Toy.stay_asleep(
   claim never panics
   claim result <= max_steps and @stands_for((old self).after(result))
   claim (old self).is_uneventful_for(result)
-  claim (old self).is_recorded_in(sounds, result)
+  claim (old self).is_heard_in(sounds, result)
 
   lowest = @lowest_steady_voltage()
   var feed = Feed(@supply), motor = @motor, oscillator = @oscillator, steps: Size = 0
@@ -136,7 +136,7 @@ inline fn Toy.stay_asleep(
     spec toy = (old self).after(steps)
 
     invariant (old self).is_uneventful_for(steps)
-    invariant (old self).is_recorded_in(sounds, steps)
+    invariant (old self).is_heard_in(sounds, steps)
     invariant identical(toy.supply, feed.supply()) and toy.motor == motor
     invariant is_turning or motor.is_at_rest()
     invariant toy.oscillator == oscillator and toy.tone_phase == @tone_phase
@@ -148,7 +148,7 @@ inline fn Toy.stay_asleep(
     proof step_while_asleep(toy)
     rate = clock.rate_at(offer.voltage)
     motor_speed = if is_turning { coast(edit motor) } else { 0 }
-    record(edit sounds, steps, Sound {
+    set_sound(edit sounds, steps, Sound {
       clock_phase: u16(oscillator.phase),
       rate: u16(rate),
       motor_speed,
@@ -163,7 +163,7 @@ inline fn Toy.stay_asleep(
   steps
 }
 
-inline fn record(edit sounds: [Sound], at: Size, sound: Sound) {
+inline fn set_sound(edit sounds: [Sound], at: Size, sound: Sound) {
   if at < sounds.size { sounds[at] = sound }
 }
 
@@ -185,7 +185,7 @@ inline fn Toy.keep_playing(
   claim never panics
   claim result <= max_steps and @stands_for((old self).after(result))
   claim (old self).is_uneventful_for(result)
-  claim (old self).is_recorded_in(sounds, result)
+  claim (old self).is_heard_in(sounds, result)
 
   lowest = @lowest_steady_voltage()
   var motor = @motor, oscillator = @oscillator, sequencer = @sequencer, rate: Rate = @rate
@@ -194,7 +194,7 @@ inline fn Toy.keep_playing(
     spec toy = (old self).after(steps)
 
     invariant (old self).is_uneventful_for(steps)
-    invariant (old self).is_recorded_in(sounds, steps)
+    invariant (old self).is_heard_in(sounds, steps)
     invariant identical(toy.supply, feed.supply()) and toy.motor == motor
     invariant is_turning or motor.is_at_rest()
     invariant toy.oscillator == oscillator and toy.tone_phase == tone_phase
@@ -226,11 +226,11 @@ inline fn Toy.keep_playing(
       },
     }
 
-    record(edit sounds, steps, Sound {
+    set_sound(edit sounds, steps, Sound {
       clock_phase: u16(clock_phase),
       rate: u16(rate),
       gain: gain_at(voltage, loudness),
-      voice: sequencer.voice,
+      voice: sequencer.note_voice,
       pitch: u32(sequencer.pitch),
       motor_speed: if is_turning { motor.speed() } else { 0 },
     })

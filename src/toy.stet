@@ -96,7 +96,7 @@ pub fn Toy.step(edit self) {
   // Until a new note begins, whatever is still heard has the voice that it had, and is no louder.
   claim if @sequencer.loudness() > 0
       and not chip.begins_note((old @oscillator).ticks_at(@rate), @rom) {
-    @sequencer.voice == (old @sequencer).voice
+    @sequencer.note_voice == (old @sequencer).note_voice
       and @sequencer.loudness() <= (old @sequencer).loudness()
   }
 
@@ -181,7 +181,7 @@ pub fn Toy.sound(self) -> Sound {
     clock_phase: u16((@oscillator.phase - @rate * samples_per_step).floor_mod(clock.tick)),
     rate: u16(@rate),
     gain: gain_at(@voltage, @sequencer.loudness()),
-    voice: @sequencer.voice,
+    voice: @sequencer.note_voice,
     pitch: u32(@sequencer.pitch),
     motor_speed: @motor.speed(),
   }

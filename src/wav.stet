@@ -33,8 +33,8 @@ pub fn header(sample_count: SampleCount, markers: Markers = Markers {}) -> List<
 }
 
 // A file's markers take two chunks. The first has a cue for each, which gives its sample, and the
-// second has a label for each, which gives its name.
-pub data Markers { count: Size = 0, label_bytes: Size = 0 }
+// second has a name for each.
+pub data Markers { count: Size = 0, name_bytes: Size = 0 }
 
 // Each of the two chunks begins with this many.
 const opening_bytes = 12
@@ -42,11 +42,11 @@ const cue_bytes = 24
 
 pub fn Markers.add(edit self, name: Str) {
   @count += 1
-  @label_bytes += (12 + name.size + 1).round_up(2)
+  @name_bytes += (12 + name.size + 1).round_up(2)
 }
 
 pub fn Markers.size(self) -> Int {
-  if @count == 0 { 0 } else { @cue_chunk_size() + opening_bytes + @label_bytes }
+  if @count == 0 { 0 } else { @cue_chunk_size() + opening_bytes + @name_bytes }
 }
 
 pub fn Markers.cue_chunk_size(self) -> Int { opening_bytes + @count * cue_bytes }
@@ -58,9 +58,9 @@ pub fn Markers.open_cues(self) -> List<u8> {
   bytes
 }
 
-pub fn Markers.open_labels(self) -> List<u8> {
+pub fn Markers.open_names(self) -> List<u8> {
   var bytes = copy "LIST".bytes
-  bytes.put_le32(u32(4 + @label_bytes))
+  bytes.put_le32(u32(4 + @name_bytes))
   bytes.extend("adtl")
   bytes
 }
@@ -74,8 +74,8 @@ pub fn add_cue(edit bytes: List<u8>, id: u32, sample: SampleCount) {
   bytes.put_le32(u32(sample))
 }
 
-// The name ends with a zero, and another that isn't counted keeps the next chunk at an even place.
-pub fn add_label(edit bytes: List<u8>, id: u32, name: Str) {
+// The name ends with a zero, and another that isn't counted keeps the next chunk at an even offset.
+pub fn add_name(edit bytes: List<u8>, id: u32, name: Str) {
   bytes.extend("labl")
   bytes.put_le32(u32(4 + name.size + 1))
   bytes.put_le32(id)
@@ -99,9 +99,9 @@ test "markers are written as the standard has them, and counted in the header" {
   add_cue(edit bytes, 2, 258)
   expect bytes.size == markers.cue_chunk_size()
 
-  bytes.extend(markers.open_labels())
-  add_label(edit bytes, 1, "start 9")
-  add_label(edit bytes, 2, "start 10")
+  bytes.extend(markers.open_names())
+  add_name(edit bytes, 1, "start 9")
+  add_name(edit bytes, 2, "start 10")
   expect bytes == concat([
     "cue ",
     [52, 0, 0, 0, 2, 0, 0, 0],

@@ -72,7 +72,7 @@ proof fn presses_keep_their_time(model: Model, step: Size) {
 }
 
 // Whether these begin with the sounds of its steps from `first` on, as far as there's room.
-spec fn Playback.has_recorded(self, sounds: [Sound], first: Int) -> Bool {
+spec fn Playback.was_heard_in(self, sounds: [Sound], first: Int) -> Bool {
   every at in 0..min(@steps - first, sounds.size) { sounds[at] == @start.sound_of(first + at) }
 }
 

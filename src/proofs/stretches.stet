@@ -68,7 +68,7 @@ proof fn step_while_on(toy: Toy) {
     clock_phase: u16(toy.oscillator.phase),
     rate: u16(next.rate),
     gain: gain_at(voltage, next.sequencer.loudness()),
-    voice: next.sequencer.voice,
+    voice: next.sequencer.note_voice,
     pitch: u32(next.sequencer.pitch),
     motor_speed: next.motor.speed(),
   }
