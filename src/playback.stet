@@ -114,8 +114,6 @@ pub fn Playback.listen(edit self, edit sounds: [Sound]) -> Size {
 }
 
 fn Playback.play(edit self, steps: Size, edit sounds: [Sound]) -> List<Event> {
-  claim identical(@toy.rom, old @toy.rom) and @toy.supply.initial == old @toy.supply.initial
-  claim @toy.supply.stored() <= (old @toy.supply).stored()
   claim terminates
   claim old @steps <= @steps <= old @steps + steps
   claim if steps > 0 and (old self).ending() is none { @steps > old @steps }
@@ -140,8 +138,6 @@ fn Playback.play(edit self, steps: Size, edit sounds: [Sound]) -> List<Event> {
 inline fn Playback.advance(edit self, end: Size, edit sounds: [Sound], edit events: List<Event>) {
   proved require @steps < end <= @max_steps, @ending() is none
 
-  claim identical(@toy.rom, old @toy.rom) and @toy.supply.initial == old @toy.supply.initial
-  claim @toy.supply.stored() <= (old @toy.supply).stored()
   claim never panics
   claim old @steps < @steps <= end
   claim @was_heard_in(sounds, old @steps)

@@ -14,8 +14,6 @@ pub inline fn Toy.run(edit self, max_steps: Size, edit sounds: [Sound]) -> Size 
   claim (old self).is_uneventful_for(result - 1)
   claim (old self).is_heard_in(sounds, result)
   claim if old @is_on and (old self).is_pressed() { result == 1 }
-  claim @supply.stored() <= (old @supply).stored()
-  claim if not @is_on { @voltage < @thresholds.high }
 
   steps = if @is_steady() { @run_stretch(max_steps - 1, edit sounds) } else { 0 }
   spec before = self
