@@ -1,13 +1,12 @@
 import sim
-import ./presses { Press, Schedule }
-import ./samples { any_twins, markers_in }
+import ./example_toys { any_twins, schedule_of }
+import ./wav_reader { markers_in }
 
 // A drawn toy with some presses, which often share a step.
 fn any_playback() -> Playback {
   (toy, _) = any_twins()
   texts = ["a@0.{Sim.below(100)}", "b@0+0.00{1 + Sim.below(9)}", "a@0+0.01"]
-  presses = texts[..Sim.below(4)].map(text => Press.read(text) else panic("it's a press"))
-  Playback(toy, Schedule(presses, toy.rom.tune), 1 + Sim.below(600))
+  Playback(toy, schedule_of(texts[..Sim.below(4)], toy.rom.tune), 1 + Sim.below(600))
 }
 
 // The step and the name of each of a run's events, and its length.

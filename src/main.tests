@@ -5,8 +5,9 @@ import sim
 import tasks
 import unix
 import server/scenarios { CommandResult, read_file, read_file_bytes, run_command }
+import ./example_toys { greedy_tune }
 import ./plain { PlainToy }
-import ./samples { greedy_tune, largest_jump, markers_in }
+import ./wav_reader { largest_jump, markers_in, samples_in }
 
 fn with_tool(scene: fn()) {
   files = [
@@ -25,6 +26,10 @@ fn with_tool(scene: fn()) {
     files: files.map(((name, text)) => (name, text.bytes)),
     scene,
   )
+}
+
+fn saved_file(path: Str) -> List<u8> {
+  read_file_bytes(path) else panic("{path} should have been saved")
 }
 
 // The words of each line that contains this text.
@@ -139,7 +144,7 @@ test "a mistake in the command line exits with 2" with scenarios {
 test "the WAV file is as long as the log says, and doesn't change the log" with scenarios {
   with_tool(() => {
     expect run_command("greedy --length 1.5 -o out.wav") == run_command("greedy --length 1.5")
-    file = read_file_bytes("out.wav") else panic("it was saved")
+    file = saved_file("out.wav")
     expect file.size == 44 + 144_000
     expect file[..44] == concat([
       "RIFF",
@@ -201,7 +206,7 @@ test "presses are logged, and the toy sleeps until the last of them" with scenar
       == ["0.0000 s press ring, while the toy is off", "1.0000 s press ring"]
     expect 11_000 < number(lines_with(log, "the toy is asleep")[0][0]) < 11_100
 
-    file = read_file_bytes("out.wav") else panic("it was saved")
+    file = saved_file("out.wav")
     heard = [0.05, 0.5, 1.05].map(seconds => {
       at = 44 + (seconds * 96_000.0).to_int_clamped(0, file.size)
       file[at..at + 100].any(byte => byte != 0)
@@ -426,8 +431,9 @@ fn samples_of(source: Str, options: Str, log_crc: u32) -> List<i16> {
   result = run_command("tune {options} -o out.wav")
   expect result.exit_code == 0 and crc.crc32(0, result.stdout) == log_crc
 
-  file = read_file_bytes("out.wav") else panic("it was saved")
-  List.filled_by((file.size - 44) / 2, at => i16.wrap(file.load_le16(44 + 2 * at)))
+  file = saved_file("out.wav")
+  expect markers_in(file).is_empty()
+  samples_in(file)
 }
 
 const soft = "voice triangle\nfade off"
@@ -522,12 +528,7 @@ const honking = "horn --capacity 0.05 --press horn@1+0.5 --press horn@1.555 --le
 fn clip_of(toy: Str, options: Str, line: Str) -> List<u8> {
   expect run_command("{toy} {options} -o clip.wav")
     == CommandResult { stdout: "{run_command(toy).stdout}\n{line}\n" }
-  read_file_bytes("clip.wav") else panic("it was saved")
-}
-
-// Three of a WAV file's samples.
-fn samples_at(file: [u8], first: Int) -> List<i16> {
-  List.filled_by(3, at => i16.wrap(file.load_le16(44 + 2 * (first + at))))
+  saved_file("clip.wav")
 }
 
 test "a clip of the first stutters has them marked, but not the reset that it stops at"
@@ -535,7 +536,7 @@ test "a clip of the first stutters has them marked, but not the reset that it st
   with_tool(() => {
     options = "--from reset:1-2 --to reset:3 --markers"
     file = clip_of(short_loop, options, "Clip from 0.3220 s to 2.8825 s, with 2 resets")
-    expect file.le32(40) == 2 * 122_904 and samples_at(file, 0) == [9465, 9116, 8760]
+    expect file.le32(40) == 2 * 122_904 and samples_in(file)[..3] == [9465, 9116, 8760]
     expect markers_in(file)
       == [(96_000, "reset 1"), (100_008, "start 2"), (110_016, "reset 2"), (114_192, "start 3")]
   })
@@ -545,7 +546,7 @@ test "a clip marks the reset that it begins at, and two events that share a samp
   with_tool(() => {
     options = "--from 1.4695 --to 1.601 --markers"
     file = clip_of(honking, options, "Clip from 1.4695 s to 1.6010 s, with 1 reset")
-    expect file.le32(40) == 2 * 6312 and samples_at(file, 0) == [560, 538, 516]
+    expect file.le32(40) == 2 * 6312 and samples_in(file)[..3] == [560, 538, 516]
     expect markers_in(file)
       == [(0, "reset 1"), (1464, "press horn"), (4104, "press horn"), (4104, "start 2")]
   })
@@ -581,7 +582,7 @@ test "neighboring clips join up, by both ways of saving" with scenarios {
     file_details.make_symlink("a.wav", "link")
     [whole, first, second] = ["", "--to {cut}", "--from {cut}"].map(options => {
       expect run_command("{honking} {options} -o {out}").exit_code == 0
-      read_file_bytes("a.wav") else panic("it was saved")
+      saved_file("a.wav")
     }) else panic("there are three")
 
     expect concat([first[44..], second[44..]]) == whole[44..]
@@ -675,7 +676,7 @@ test "a press at time 0 comes before a precharged toy's start, and is acted on" 
     toy = "doorbell --precharge 4.5 --press ring@0"
     file = clip_of(toy, "--to 0.05 --markers", "Clip from 0.0000 s to 0.0500 s, with 0 resets")
     expect markers_in(file) == [(0, "press ring"), (0, "start 1")]
-    expect samples_at(file, 2000) != [0, 0, 0]
+    expect samples_in(file)[2000..][..3] != [0, 0, 0]
   })
 }
 

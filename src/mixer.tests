@@ -1,7 +1,8 @@
 import sim
 import ./battery { Condition }
-import ./samples { any_twins, greedy_tune, largest_jump, strong, toy_with, weak }
+import ./example_toys { any_twins, greedy_tune, strong, toy_with, weak }
 import ./tune { Voice }
+import ./wav_reader { decode_samples, largest_jump }
 
 // The plain version, which adds to the accumulator and ticks the chip one sample at a time.
 type PlainMixer { tone_phase: u32 = 0, gain: Int = 0, voice: Voice = :square, angle: u32 = 0 }
@@ -72,7 +73,7 @@ fn motor_wave(angle: u32) -> i32 {
 fn Mixer.samples(edit self, sounds: [Sound]) -> List<i16> {
   var bytes = List.filled(sounds.size * 48, u8(0xAA))
   @render(sounds, edit bytes)
-  List.filled_by(sounds.size * 24, at => i16.wrap(bytes.load_le16(2 * at)))
+  decode_samples(bytes)
 }
 
 fn PlainMixer.samples(edit self, sounds: [Sound]) -> List<i16> {

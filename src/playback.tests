@@ -1,7 +1,6 @@
 import sim
 import ./battery { Battery, Condition }
-import ./presses { Press }
-import ./samples { any_twins, expect_same_state, greedy_tune, strong, toy_with }
+import ./example_toys { any_twins, expect_same_state, greedy_tune, schedule_of, strong, toy_with }
 import ./supervisor { Thresholds }
 import ./supply { Supply }
 
@@ -29,8 +28,7 @@ test "a decline comes to an end, even with thresholds at their extremes" {
 test "any playback has the plain model's events and ending" (batch_size: u8) {
   var (toy, plain) = any_twins()
   texts = ["a@0.{Sim.below(1000)}", "b@0.{Sim.below(100)}+0.{1 + Sim.below(999)}", "a@0+0.001"]
-  presses = texts[..Sim.below(4)].map(text => Press.read(text) else panic("it's a press"))
-  var schedule = Schedule(presses, toy.rom.tune)
+  var schedule = schedule_of(texts[..Sim.below(4)], toy.rom.tune)
   var playback = Playback(toy, schedule, Sim.below(5000)), events = List<Event>()
   while playback.ending() is none { events.append(playback.watch(1 + 4 * Int(batch_size))) }
 

@@ -1,12 +1,11 @@
 import ./assembler { assemble }
+import ./example_toys { schedule_of }
 
-fn schedule_of(texts: [Str]) -> Schedule {
-  presses = texts.map(text => Press.read(text) else panic("it's a press"))
-  Schedule(presses, assemble("button a\nsleep\nbutton b\nlabel c"))
-}
+fn two_buttons() -> Tune { assemble("button a\nsleep\nbutton b\nlabel c") }
 
 test "presses fall due in order of time, and then in the order they were given" {
-  var schedule = schedule_of(["b@0.004", "a@0.001+0.003", "b@0"]), pressed = List<(Int, u16)>()
+  var schedule = schedule_of(["b@0.004", "a@0.001+0.003", "b@0"], two_buttons())
+  var pressed = List<(Int, u16)>()
   for step in 0..15 {
     while schedule.take_due(step) is some(due) { pressed.push((step, due.address)) }
   }
@@ -16,7 +15,7 @@ test "presses fall due in order of time, and then in the order they were given" 
 }
 
 test "only a button can be pressed" {
-  expect schedule_of(["c@1"]) fails UnknownButton { name: "c" }
+  expect schedule_of(["c@1"], two_buttons()) fails UnknownButton { name: "c" }
 }
 
 test "a press needs a time, and its period can't be zero" {

@@ -1,8 +1,8 @@
 import sim
 import tasks
 import server/scenarios { read_file_bytes, run_command }
+import ./example_toys { any_twins, strong, toy_with }
 import ./presses { Press, Schedule }
-import ./samples { any_twins, strong, toy_with }
 
 fn recorded_in_order(playback: Playback) -> List<u8> {
   var finished = copy playback, bytes = List<u8>()
@@ -11,25 +11,26 @@ fn recorded_in_order(playback: Playback) -> List<u8> {
   bytes
 }
 
-fn expect_sections_to_join(playback: Playback, section_steps: Size) {
-  scenarios.run(
-    () => {
-      _ = write(
-        :whole(playback),
-        Draft { file: io.open_to_write("out.wav") },
-        section_steps,
-      ) catch _ {
-        return 1
-      }
+// Runs the scene on a simulated machine whose program records the subject as out.wav. It makes the
+// file at once, and writes to it after the delay.
+fn with_recorder(subject: Subject, section_steps: Size, delay: Duration = 0s, scene: fn()) {
+  scenarios.run(() => {
+    file = io.open_to_write("out.wav") catch _ { return 1 }
+    _ = tasks.sleep(delay)
+    _ = write(subject, Draft { file }, section_steps) catch _ { return 1 }
+    0
+  }, autostart: false, scene)
+}
 
-      0
-    },
-    autostart: false,
-    scene: () => {
-      expect run_command("STET_CORES=4").exit_code == 0
-      expect read_file_bytes("out.wav") == recorded_in_order(playback)
-    },
-  )
+fn expect_cores_to_write(subject: Subject, section_steps: Size, expected: [u8]) {
+  with_recorder(subject, section_steps, () => {
+    expect run_command("STET_CORES=4").exit_code == 0
+    expect read_file_bytes("out.wav") == expected
+  })
+}
+
+fn expect_sections_to_join(playback: Playback, section_steps: Size) {
+  expect_cores_to_write(:whole(playback), section_steps, recorded_in_order(playback))
 }
 
 test "sections that are recorded at once make the same file as one core does" (size: u8)
@@ -50,25 +51,16 @@ test "the lines that have been worked out are printed even while the disk hangs"
   var scouted = playback.section(max_renderers * section_steps), events = 0
   while scouted.ending() is none { events += scouted.watch(playback.max_steps).size }
 
-  scenarios.run(
-    () => {
-      file = io.open_to_write("out.wav") catch _ { return 1 }
-      _ = tasks.sleep(2s)
-      _ = write(:whole(playback), Draft { file }, section_steps) catch _ { return 1 }
-      0
-    },
-    autostart: false,
-    scene: () => {
-      process = scenarios.start_command("STET_CORES=4")
-      _ = tasks.sleep(1s)
-      scenarios.set_disk_fault(:stalled("out.wav"))
-      _ = tasks.sleep(2s)
-      expect process.exit_code() is none and process.stdout().count("\n") >= events
+  with_recorder(:whole(playback), section_steps, delay: 2s, () => {
+    process = scenarios.start_command("STET_CORES=4")
+    _ = tasks.sleep(1s)
+    scenarios.set_disk_fault(:stalled("out.wav"))
+    _ = tasks.sleep(2s)
+    expect process.exit_code() is none and process.stdout().count("\n") >= events
 
-      scenarios.set_disk_fault(:ok)
-      expect process.wait_for_exit(1m) == 0
-    },
-  )
+    scenarios.set_disk_fault(:ok)
+    expect process.wait_for_exit(1m) == 0
+  })
 }
 
 test "a clip has the whole recording's samples, and is the same on one core or several" (
@@ -89,20 +81,7 @@ test "a clip has the whole recording's samples, and is the same on one core or s
   write_clip_in_order(clip, name_room: Sim.below(400), piece => in_order.extend(piece))
   expect in_order[44..][..in_order.load_le32(40)] == whole[48 * from..48 * to]
 
-  scenarios.run(
-    () => {
-      _ = write(:clip(clip), Draft { file: io.open_to_write("out.wav") }, 20 + Int(size)) catch _ {
-        return 1
-      }
-
-      0
-    },
-    autostart: false,
-    scene: () => {
-      expect run_command("STET_CORES=4").exit_code == 0
-      expect read_file_bytes("out.wav") == in_order
-    },
-  )
+  expect_cores_to_write(:clip(clip), 20 + Int(size), in_order)
 }
 
 test "long silences read back as zeros, even at the end" with scenarios {

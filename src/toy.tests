@@ -1,6 +1,6 @@
 import sim
 import ./battery { Battery, Condition }
-import ./samples { any_twins, expect_same_state, greedy_tune, strong, toy_with, weak }
+import ./example_toys { any_twins, expect_same_state, greedy_tune, strong, toy_with, weak }
 import ./supply { Microfarads, Part }
 
 // Returns each part's average current over a second, to the nearest milliamp.

@@ -1,6 +1,7 @@
 #!/bin/sh
 # Renders hours of sound. The button cell takes about 0.3 s, and its limit allows for a slow machine.
 set -eu
+. "$(dirname "$0")/account.sh"
 tune=$(dirname "$0")/../tunes/carousel.tune
 
 # A real button cell's whole decline. The thousands of lines come in pieces, and none may be lost.
@@ -9,8 +10,8 @@ grep -q 'the battery is dead' log
 tr -d , < log | awk '
   $3 == "reset" { resets++ }
   $3 == "end" { seconds = $1; reported = $(NF - 1) }
-  $1 == "drawn" || $1 == "left" { charge += $NF }
-  END { exit !(seconds > 3 * 3600 && resets == reported && charge == 150 * 3.6e12) }'
+  END { exit !(seconds > 3 * 3600 && resets == reported) }'
+expect_account_of log 150
 
 # The largest battery outlasts a WAV file, and the program says so.
 "$PROGRAM" "$tune" --capacity 3000 -o /dev/null > log 2> err

@@ -3,10 +3,12 @@ import sim
 import ./assembler { assemble }
 import ./battery { Battery, Condition, full }
 import ./plain { PlainToy }
+import ./presses { Press, Schedule }
 import ./rom { Crossing, Rom }
 import ./supervisor { Thresholds }
 import ./supply { Part, Supply }
 import ./toy { Toy }
+import ./tune { Tune }
 
 // This one holds its voltage for as long as any test runs.
 pub const strong = Condition { capacity: 3_000_000, fill: full, fresh_resistance: 1 }
@@ -27,6 +29,11 @@ pub const greedy_tune = """
 pub fn toy_with(source: Str, condition: Condition) -> Toy {
   thresholds = Thresholds { low: 1_600_000, high: 2_400_000 }
   Toy(Rom(assemble(source), []), thresholds, Supply(Battery(condition), 1000))
+}
+
+// Each press is written as it is after --press.
+pub fn schedule_of(presses: [Text], tune: Tune) -> Schedule {
+  Schedule(presses.map(text => Press.read(text) else panic("{text} should be a press")), tune)
 }
 
 // Makes up a toy with the buttons a and b, and its plain twin. Its notes are short and its battery
@@ -87,41 +94,4 @@ pub fn expect_same_state(toy: Toy, plain: PlainToy) {
   expect toy.sequencer.note_voice == plain.chip.note_voice
   expect toy.sequencer.pitch == plain.chip.pitch
   expect toy.sequencer.loudness() == plain.chip.loudness()
-}
-
-// The most that two neighboring samples differ by.
-pub fn largest_jump(audio: [i16]) -> Int {
-  var largest = 0
-  for at in 1..audio.size {
-    largest = max(largest, (Int(audio[at]) - audio[at - 1]).abs())
-  }
-
-  largest
-}
-
-// The sample and the name of each of a WAV file's markers. Its sizes and ids have to be in order.
-pub fn markers_in(file: [u8]) -> List<(Int, Text)> {
-  expect Int(file.load_le32(4)) == file.size - 8
-  chunks = file[44 + Int(file.load_le32(40))..]
-  if chunks.is_empty() { return [] }
-
-  count = Int(chunks.load_le32(8))
-  expect chunks.starts_with("cue ") and count > 0 and Int(chunks.load_le32(4)) == 4 + 24 * count
-  list = chunks[12 + 24 * count..]
-  expect list.starts_with("LIST") and Int(list.load_le32(4)) == list.size - 8
-  expect list[8..].starts_with("adtl")
-
-  var markers = List<(Int, Text)>(), at = 12
-  for index in 0..count {
-    (cue, entry) = (chunks[12 + 24 * index..], list[at..])
-    size = Int(entry.load_le32(4))
-    expect Int(cue.load_le32(0)) == index + 1 and Int(entry.load_le32(8)) == index + 1
-    expect cue.load_le32(4) == cue.load_le32(20) and entry.starts_with("labl")
-    expect entry[7 + size] == 0
-    markers.push((Int(cue.load_le32(20)), entry[12..7 + size].utf8_lossy()))
-    at += 8 + size.round_up(2)
-  }
-
-  expect at == list.size
-  markers
 }
