@@ -1,12 +1,22 @@
 // Clips, their places and their markers.
-import crc
 import file_details
 import server/scenarios { CommandResult, read_file, read_file_bytes, run_command }
 import /src/main { clip_of, saved_file, with_tool }
 import /src/wav_reader { markers_in, samples_in }
+import ./expected { expect_log }
 
 const short_loop = "loop --capacity 0.1 --length 3"
+const whole_loop = "loop --capacity 0.1"
 const honking = "horn --capacity 0.05 --press horn@1+0.5 --press horn@1.555 --length 4.5"
+
+// The tests below compare each clip's log with its toy's, so this makes those exact too.
+test "the toys that the clips are cut from start and reset at their known times" with scenarios {
+  with_tool(() => {
+    expect_log(short_loop, "short_loop")
+    expect_log(whole_loop, "whole_loop")
+    expect_log(honking, "honking")
+  })
+}
 
 test "a clip of the first stutters has them marked, but not the reset that it stops at"
     with scenarios {
@@ -39,7 +49,7 @@ test "a marked clip in which nothing happens has neither chunk" with scenarios {
 test "a clip can run from the last start to a little after the last reset" with scenarios {
   with_tool(() => {
     line = "Clip from 40.5250 s to 40.8345 s, with 1 reset"
-    file = clip_of("loop --capacity 0.1", "--from start:last --to reset:last+0.25", line)
+    file = clip_of(whole_loop, "--from start:last --to reset:last+0.25", line)
     expect file.size == 44 + 2 * 14_856
   })
 }
@@ -82,19 +92,5 @@ test "a clip that can't be found gives the plain log, and leaves the old file" w
     expect run_command("{short_loop} {options} -o out.wav")
       == CommandResult { exit_code: 2, stdout: log, stderr: "droop: {message}\n" }
     expect read_file("out.wav") == "old"
-  })
-}
-
-test "the clips' logs have the checksums that were asked for" with scenarios {
-  (arguments, log_crc): (Text, u32) = each(
-    ("{short_loop} --from reset:1-2 --to reset:3 --markers", 3_232_056_477),
-    ("loop --capacity 0.1 --from start:last --to reset:last+0.25", 3_839_363_662),
-    ("{honking} --from 1.4695 --to 1.601 --markers", 1_766_287_508),
-    ("{honking} --from end-60 --to 99", 1_793_542_369),
-    ("{short_loop} --from reset:4", 467_552_869),
-  )
-
-  with_tool(() => {
-    expect crc.crc32(0, run_command("{arguments} -o clip.wav").stdout) == log_crc
   })
 }

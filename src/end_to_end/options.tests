@@ -1,8 +1,8 @@
 // Wrong options, and the times that options take.
-import crc
 import sim
 import server/scenarios { CommandResult, run_command }
 import /src/main { lines_with, number, soft_until_pressed, with_tool }
+import ./expected { expected_log }
 
 test "a mistake in the command line exits with 2" with scenarios {
   mistakes = [
@@ -37,7 +37,8 @@ test "--length and --press take half milliseconds, as the log has them" with sce
   with_tool(() => {
     scenarios.write_file("times", "{soft_until_pressed}\nplay C5\n")
     result = run_command("times --press b@0.2505+0.3005 --length 1.2345")
-    expect result.exit_code == 0 and crc.crc32(0, result.stdout) == 3_283_712_044
+    expect result.exit_code == 0
+    expect result.stdout == expected_log("half_milliseconds")
     expect lines_with(result.stdout, "press").map(words => number(words[0]))
       == [2505, 5510, 8515, 11_520]
     expect result.stdout.contains(" 1.2345 s  end    time is up")

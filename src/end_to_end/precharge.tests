@@ -1,8 +1,8 @@
 // A capacitor that's charged at time 0.
-import crc
 import server/scenarios { CommandResult, read_file, run_command }
 import /src/main { clip_of, lines_with, with_tool }
 import /src/wav_reader { markers_in, samples_in }
+import ./expected { expect_log }
 
 test "a precharge gives one long groan from full pitch, even on a tired battery" with scenarios {
   log = """
@@ -29,19 +29,37 @@ test "a precharge gives one long groan from full pitch, even on a tired battery"
 
 const barely_started = "loop --charge 8 --capacitor 22000 --precharge 2.4"
 
-test "the precharged toys' logs have the checksums that were asked for" with scenarios {
-  (arguments, log_crc): (Text, u32) = each(
-    ("loop --capacitor 100000 --precharge 4.5 --length 2", 2_515_467_950),
-    ("loop --capacity 0.1 --precharge 1.234 --length 3", 3_567_660_948),
-    ("{barely_started} --from start:1 --to reset:1 --markers -o groan.wav", 2_116_708_843),
-    ("loop --charge 8 --capacitor 22000 --precharge 2.399", 2_671_534_415),
-    ("horn --capacity 0.05 --precharge 3 --press horn@0 --length 2", 2_176_021_631),
-    ("loop --capacity 0.1 --precharge 0 --length 3", 467_552_869),
-  )
-
+test "a precharge starts the toy at time 0 if it reaches the higher threshold" with scenarios {
   with_tool(() => {
-    result = run_command(arguments)
-    expect result.exit_code == 0 and crc.crc32(0, result.stdout) == log_crc
+    expect_log(barely_started, "precharge_just_enough")
+    expect_log("loop --charge 8 --capacitor 22000 --precharge 2.399", "precharge_just_short")
+  })
+}
+
+test "a full precharge in a large capacitor keeps the toy from resetting" with scenarios {
+  with_tool(() => {
+    expect_log("loop --capacitor 100000 --precharge 4.5 --length 2", "precharge_full")
+  })
+}
+
+test "a partial precharge brings the first start forward" with scenarios {
+  with_tool(() => {
+    expect_log("loop --capacity 0.1 --precharge 1.234 --length 3", "precharge_partial")
+  })
+}
+
+test "--precharge 0 gives the same log as leaving it out" with scenarios {
+  with_tool(() => {
+    expect_log("loop --capacity 0.1 --precharge 0 --length 3", "short_loop")
+  })
+}
+
+test "a press at time 0 is logged before a precharged toy's start" with scenarios {
+  with_tool(() => {
+    expect_log(
+      "horn --capacity 0.05 --precharge 3 --press horn@0 --length 2",
+      "precharge_with_press",
+    )
   })
 }
 

@@ -1,7 +1,7 @@
 // Reading a tune, and playing it through crossed wires.
-import crc
 import server/scenarios { CommandResult, read_file, read_file_bytes, run_command }
 import /src/main { with_tool }
+import ./expected { expect_log }
 
 test "a mistake in the tune exits with 1" with scenarios {
   message = "droop: wrong, line 2: 'H4' isn't a note (C#5:0.5), a slide (C4>G5:2) or a rest (-:1)\n"
@@ -13,8 +13,7 @@ test "a mistake in the tune exits with 1" with scenarios {
 test "a bare CR ends a line, and so a comment" with scenarios {
   with_tool(() => {
     scenarios.write_file("returns", "; my tune\rplay C4 E4 G4\r")
-    result = run_command("returns")
-    expect result.exit_code == 0 and crc.crc32(0, result.stdout) == 3_956_383_042
+    expect_log("returns", "bare_cr")
 
     scenarios.write_file("mixed", "; my tune\r\nplay C4\rplay H4\n")
     mixed = run_command("mixed")
