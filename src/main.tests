@@ -9,7 +9,9 @@ pub fn with_tool(scene: fn()) {
     ("greedy", greedy_tune),
     ("horn", "play C5\nsleep\nbutton horn\nvoice saw\nfade off\nmotor on\nplay C7>C5:2"),
     ("loop", "voice triangle\nfade off\nlamps 3\nlabel a\nplay C4 E4 G4\njump a"),
+    ("motor", "motor on\nplay -\n"),
     ("scale", "tempo 1000\nplay C4 D4 E4 F4"),
+    ("two_buttons", "sleep\nbutton short\nplay A4:0.5\nsleep\nbutton long\nplay A5:2\n"),
     ("wrong", "play A4\nplay H4"),
   ]
 

@@ -8,6 +8,7 @@ import /src/main { lines_with, number, with_tool }
 import /src/plain { PlainToy }
 import /src/rom { Crossing, Rom }
 import /src/supervisor { Thresholds }
+import ./expected { expect_log }
 
 test "a battery that's too flat to start the toy is left untouched" with scenarios {
   log = """
@@ -59,6 +60,15 @@ test "it also ends when the toy falls asleep, or when time is up" with scenarios
     expect run_command("beep").stdout.contains("end    the toy is asleep, after 0 resets")
     expect run_command("greedy --length 0.25").stdout.contains(" 0.2500 s  end    time is up")
   })
+}
+
+test "a chip whose clock has stopped keeps its loads on until it resets" with scenarios {
+  toy = "loop --capacity 0.01 --capacitor 1000 --reset-below 0.5 --restart-at 3.5"
+  with_tool(() => { expect_log(toy, "frozen_clock") })
+}
+
+test "a sleeping toy's log ends only when its motor has stopped" with scenarios {
+  with_tool(() => { expect_log("motor", "motor_coasting") })
 }
 
 // This follows each option to the toy, and each of the toy's numbers to its line of the log.

@@ -1,6 +1,7 @@
 // Pressing the toy's buttons.
-import server/scenarios { run_command }
+import server/scenarios { CommandResult, run_command }
 import /src/main { lines_with, number, saved_file, with_tool }
+import ./expected { expect_log }
 
 test "presses are logged, and the toy sleeps until the last of them" with scenarios {
   with_tool(() => {
@@ -29,5 +30,24 @@ test "a press can repeat at every step" with scenarios {
 test "a repeating press wears the battery out" with scenarios {
   with_tool(() => {
     expect run_command("doorbell --capacity 0.01 --press ring@0+0.2").stdout.contains("is dead")
+  })
+}
+
+test "of two presses at the same moment, the later one on the command line wins" with scenarios {
+  with_tool(() => {
+    expect_log("two_buttons --press long@1 --press short@1", "presses_at_once")
+  })
+}
+
+test "a press that's a tenth of a second before the start is lost" with scenarios {
+  with_tool(() => {
+    expect_log("two_buttons --resistance 100 --press long@0.068", "press_too_early")
+  })
+}
+
+test "a press of a button that the tune lacks is a wrong option, and is named" with scenarios {
+  with_tool(() => {
+    expect run_command("two_buttons --press horn@1")
+      == CommandResult { exit_code: 2, stderr: "droop: the tune has no button called 'horn'\n" }
   })
 }

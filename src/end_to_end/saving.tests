@@ -5,6 +5,7 @@ import tasks
 import unix
 import server/scenarios { CommandResult, read_file, read_file_bytes, run_command }
 import /src/main { saved_file, with_tool }
+import ./expected { expected_log }
 
 test "the WAV file is as long as the log says, and doesn't change the log" with scenarios {
   with_tool(() => {
@@ -27,10 +28,22 @@ test "the WAV file is as long as the log says, and doesn't change the log" with 
 }
 
 test "the sound is never saved over the tune" with scenarios {
+  tune = each("beep", "two_buttons")
   with_tool(() => {
-    expect run_command("beep -o ./beep")
+    source = saved_file(tune)
+    expect run_command("{tune} -o ./{tune}")
       == CommandResult { exit_code: 2, stderr: "droop: --out would overwrite the tune\n" }
-    expect read_file("beep") == "play A4:0.2"
+    expect read_file_bytes(tune) == source
+  })
+}
+
+test "an output in a missing folder gives the whole log, and makes nothing" with scenarios {
+  with_tool(() => {
+    names = io.list_names(".")
+    result = run_command("motor -o missing/motor.wav")
+    expect result.exit_code == 3 and result.stderr.contains("wasn't saved")
+    expect result.stdout == expected_log("motor_coasting")
+    expect io.list_names(".") == names
   })
 }
 

@@ -40,3 +40,11 @@ test "notes hidden after a loop don't put a toy with crossed wires to sleep" wit
     expect run_command("hidden --cross 0:2 --length 1").stdout.contains("time is up")
   })
 }
+
+test "two crossings that share a wire apply in the order given" with scenarios {
+  source = "fade off\nlabel top\nplay C4:0.5\nlamps 3\nplay E4:0.25\nplay G4\nlamps 0\nplay -:0.5\n"
+  with_tool(() => {
+    scenarios.write_file("bent", "{source}jump top\n")
+    expect_log("bent --cross 0:1 --cross 1:2 --capacity 0.1 --length 3", "crossed_twice")
+  })
+}
