@@ -1,19 +1,49 @@
 # droop
 
-The sound of a toy whose battery is dying. Its speaker, lamps and motor drain one weak battery, the
-falling voltage slows its clock, and the tune droops, stutters and restarts. droop saves that as a
-WAV file (48 kHz, 16 bits, mono), and prints a log of the resets and where the charge went.
+droop makes the sound of an electronic toy whose battery is dying, for sound designers who want those
+groans without waiting for a real battery to fail. You give it a short tune, and it simulates a toy
+whose speaker, lamps and motor all drain one weak battery. As the voltage falls, the toy's clock
+slows down, so the tune droops, stutters and restarts. droop saves the sound as a WAV file (48 kHz,
+16 bits, mono), and prints a log of what happened.
 
-    stet build                                      # makes tmp/main
+## A first sound
+A tune is a text file. This is the whole of tunes/carousel.tune, which plays a few bars over and
+over, and switches its lamps and its motor as it goes. [Tunes](#tunes) explains each command.
+
+    ; A wind-down carousel: "Pop Goes the Weasel", around and around.
+    tempo 330
+    voice square
+    label top
+      lamps 1
+      play C5:2 C5 D5:2 D5 E5 G5 E5 C5:2 G4
+      lamps 2
+      motor on
+      play C5:2 C5 D5:2 D5 E5:3 C5:2 G4
+      play C5:2 C5 D5:2 D5 E5 G5 E5 C5:3
+      lamps 3
+      play A5>A6:1 -:2 D5:2 F5 E5:3 C5:2
+      motor off
+      lamps 0
+      play -
+      jump top
+
+Run these two commands in the project's folder. The first builds the program as tmp/main, and the
+second plays the tune until the battery is dead.
+
+    stet build
     tmp/main tunes/carousel.tune -o carousel.wav
 
-That's 103 seconds of sound. The tune sags for half a minute, keeps restarting whenever the motor
-kicks in, and ends in hiccups that grow further and further apart.
+You get 103 seconds of sound in carousel.wav. The tune sags for half a minute, keeps restarting
+whenever the motor kicks in, and ends in hiccups that grow further and further apart. You also get
+this log, whose middle is left out here:
 
 ```
     0.0135 s  start  2.443 V
    27.9790 s  reset  1.599 V  after 27.9655 s
+   28.0290 s  start  2.400 V
+   31.2985 s  reset  1.591 V  after 3.2695 s
 ...
+   95.2655 s  reset  1.599 V  after 0.0900 s
   102.7995 s  end    the battery is dead, after 72 resets
 
 Charge, in picocoulombs
@@ -25,6 +55,24 @@ Charge, in picocoulombs
   left in battery           216,001,799,090
   at the start            2,520,000,000,000
 ```
+
+### Reading the log
+The toy runs from a capacitor, which is a small store of charge that the battery keeps refilling.
+The log's voltages are the capacitor's. Each line begins with its time in the sound, which counts
+from the moment that the battery goes in.
+
+- `start` means that the voltage has risen to the higher threshold (2.4 V here), so the toy has come
+  on. It plays its tune from the top, unless a button has just been pressed.
+- `reset` means that the voltage has fallen below the lower threshold (1.6 V here), so the toy has
+  gone off. `after` says how long it had been on. While it's off, the battery recovers a little and
+  refills the capacitor, which is why the toy can start again.
+- `press` names a button that you pressed with `--press`, and says if the toy was off at the time.
+- `end` says why the sound stops. Either the battery is dead and can never restart the toy, or the
+  toy is asleep with no press to come, or the time is up. In the first two cases, the sound goes on
+  until the motor has stopped.
+
+The table after the log says where the battery's charge went. Its first six rows add up to the last.
+A picocoulomb is a very small unit, and a milliamp-hour (mAh) is 3,600,000,000,000 of them.
 
 ## Things to try
 
@@ -44,6 +92,7 @@ Charge, in picocoulombs
     # A real button cell: four hours of sound (1.4 GB), in a third of a second
     tmp/main tunes/carousel.tune --capacity 150 -o whole.wav
 
+## Options
 | Option | Default | What it sets |
 |-|-|-|
 | `-o FILE` | | The WAV file. Without it, you get only the log |
@@ -52,10 +101,10 @@ Charge, in picocoulombs
 | `--resistance OHMS` | 8 | Its resistance when full, which grows twentyfold as it empties |
 | `--capacitor MICROFARADS` | 2200 | The storage capacitor, and so the pace of the stutter |
 | `--precharge VOLTS` | 0 | The capacitor's voltage at time 0, up to 4.5 |
-| `--reset-below VOLTS` | 1.6 | The lower threshold |
-| `--restart-at VOLTS` | 2.4 | The higher threshold |
+| `--reset-below VOLTS` | 1.6 | The lower threshold, below which the toy goes off |
+| `--restart-at VOLTS` | 2.4 | The higher threshold, at which it comes on |
 | `--press BUTTON@TIME` | | A press, in seconds. `fire@1+9` repeats it every 9. Give as many as you like |
-| `--cross WIRE:WIRE` | | Swaps two of the address wires, 0 to 15. Low ones change the most. Give as many as you like |
+| `--cross WIRE:WIRE` | | Swaps two of the wires (0 to 15) that choose which part of the tune is read, and so scrambles it. Low ones change the most. Give as many as you like, and they apply in order |
 | `--length SECONDS` | | When to stop, if the toy is still going |
 | `--from PLACE` | 0 | Where a clip begins |
 | `--to PLACE` | `end` | Where a clip stops |
@@ -63,13 +112,14 @@ Charge, in picocoulombs
 
 Seconds have to be whole half milliseconds, as the log's are, up to 1,000,000,000.
 
-A precharge is taken from the battery, even one whose own voltage is lower, and the battery begins
-fully rested with what's left. That happens once, and takes no time. If it reaches `--restart-at`,
-the toy starts at `0.0000 s`, which is `start:1` for a clip. It's a wrong option if it needs more
-than the battery holds: at 4.5 V, each 100,000 microfarads take 0.125 mAh.
+A precharge fills the capacitor before the sound begins. It's taken from the battery, even one whose
+own voltage is lower, and the battery begins with what's left, as if it had had a long rest. That
+happens once, and takes no time. If it reaches `--restart-at`, the toy starts at `0.0000 s`, which
+is `start:1` for a clip. It's a wrong option if it needs more than the battery holds: at 4.5 V, each
+100,000 microfarads take 0.125 mAh.
 
-The sound ends when the battery can never restart the toy, or when the toy is asleep with no press
-to come. It's cut off, with a warning, at the 12.4 hours that a WAV file holds.
+A sound is cut off, with a warning, at the 12.4 hours that a WAV file holds. The log then says that
+the time is up, as it does for `--length`.
 
 The exit code is 1 for a mistake in the tune, 2 for a wrong option, a tune that can't be read or a
 clip that can't be found, and 3 if the output couldn't be written.
@@ -153,110 +203,124 @@ Long silences are left as holes in the file, which read as zeros and take no roo
 `-o` names a symbolic link, the file is written in full by one core, which is a few times slower.
 
 ## What's proved
-These hold for every tune, wiring, battery and set of presses. The toy moves on in steps of half a
-millisecond, and they cover every step, even where the program takes a shortcut for speed.
+The compiler proves the statements in this section for every tune, wiring, battery and set of
+presses. The simulation moves on half a millisecond at a time, and the proofs cover every one of
+those steps, even where the program takes a shortcut for speed.
 
-The proofs stop short of the output. Making the samples, wording the log and the markers' names,
-printing the log and writing the file are only tested.
+The proofs stop short of the output. Making the audio samples, wording the log and the markers'
+names, printing the log and writing the file are only tested.
 
-**Charge**
-- What's left in the battery and the capacitor, and what the chip, speaker, lamps and motor have
-  drawn, always add up to what the battery began with, to the picocoulomb.
-- What's left stays the same while the toy is off, and falls while it's on.
+**No charge is lost or invented.**
+- The charge that's left in the battery and the capacitor, and the charge that the chip, speaker,
+  lamps and motor have drawn, always add up to what the battery began with, to the picocoulomb.
+- The charge that's left stays the same while the toy is off, and falls while it's on.
 - Each part is counted as drawing the current that it asks for, and less only if the capacitor runs
-  out. How much each asks for is only tested.
+  out. How much each part asks for is only tested.
 
-**The precharge**
-- At time 0 the capacitor holds just the precharge that you asked for, and the battery has the
-  remainder, so rested that more rest would change nothing.
-- If that reaches the higher threshold, the toy starts at time 0, after any press that's made then.
-- It's never given again. Every step, even a restart, has only the ordinary top-up, which can't lift
-  the capacitor above the battery's own rested voltage.
+**A precharge is given once.**
+- At time 0, the capacitor holds exactly the precharge that you asked for. The battery holds the
+  remainder, and has fully recovered from giving it.
+- If the precharge reaches the higher threshold, the toy starts at time 0, after any press that's
+  made then.
+- From then on, even at a restart, the capacitor is only refilled from the battery in the ordinary
+  way. That can't lift it above the voltage that the battery would have after a long rest.
 
-**Resets**
-- The capacitor's voltage is measured once a step, after the battery has topped it up and before the
-  loads draw on it. The toy goes off when that's below the lower threshold, and comes on exactly when
+**The toy resets and restarts at its thresholds.**
+- The voltage is measured once in each step, after the battery has fed the capacitor and before the
+  toy draws on it. The toy goes off when that's below the lower threshold, and comes on exactly when
   it reaches the higher one. While it's off, its clock is stopped and it's back at the top of its
   tune.
-- Every start, reset and press before the end reaches the log once, in order, with its own time. The
-  count of resets is right.
+- Every start, reset and press before the end is passed to the log once, in order, with its own
+  time. The count of resets is right.
 
-**Crossed wires**
+**Crossed wires change only what is read.**
 - Playing never changes the stored tune.
-- A read gives the instruction at the address that's left once each crossing, in order, has swapped
-  its two wires.
+- When the toy asks for an instruction by its address, it gets the one at the address that's left
+  after each crossing, in order, has swapped its two wires.
 
-**The clock**
-- Less voltage never gives a faster clock. A drop of 20 mV always slows it, down to 1 V, where it
+**The clock follows the voltage.**
+- Less voltage never gives a faster clock. A drop of 0.02 V always slows it, down to 1 V, where it
   stops.
-- No tick is lost or invented. Any fraction of one is carried into the next step. The tempo, the
-  pitch and the recording all count the same ticks, however the work is split among cores.
+- No tick of the clock is lost or invented, since any fraction of one is carried into the next step.
+  The tempo, the pitch and the recording all count the same ticks, however the work is split among
+  the computer's cores.
 
-**Voices and volume**
+**A note keeps its voice, and no command turns it up.**
 - A note begins with the voice and the volume that were last set.
 - While it rings, no command changes its voice or has the chip drive the speaker harder. That
   `volume` and `fade` do turn it down is only tested.
-- It dies away in its own voice too. The step in which the speaker falls silent, for whatever
-  reason, keeps the voice of the step before.
+- It dies away in its own voice too. Whatever silences the speaker, the voice stays the same for
+  the half millisecond in which that happens.
 
-**The ending**
+**The log's ending is true.**
 - "The battery is dead" means that no rest or press would have started the toy again. "The toy is
-  asleep" means that it has power, is asleep, and has no press held or to come. Either way it's
+  asleep" means that it has power, is asleep, and has no press held or to come. Either way, it's
   silent and its motor has stopped.
-- A run stops as soon as the toy is asleep like that, is found to be dead, or runs out of time. It's
-  found dead once it's off and still, and both the capacitor and the battery's rested voltage are
-  below the higher threshold. With a large capacitor, that can be long after the last sound.
-- Every decline comes to an end. How soon is only tested.
-- The log's ending and its account of the charge are those of the toy that you asked for, with your
-  tune, crossings, thresholds, capacitor, battery, presses and length. The one exception is that `-o`
+- A run stops as soon as the toy is asleep like that, the battery is found to be dead, or the time
+  is up. The battery is found to be dead once the toy is off, its motor has stopped, the capacitor
+  is below the higher threshold, and even a long rest wouldn't bring the battery back up to that.
+  With a large capacitor, this can be long after the last sound.
+- No toy goes on forever. How soon it ends is only tested.
+- The ending and the table of charge are those of the toy that you asked for, with your tune,
+  crossings, thresholds, capacitor, battery, presses and length. The one exception is that `-o`
   limits the length to what a WAV file holds, unless it's for a clip.
 
-**Clips**
+**A clip is the part that you asked for.**
 - A clip is of the same toy as the log, and the options for it change nothing about that toy.
 - It runs from `--from` to `--to`, at the times that the log has for them, unless it's cut off. An
-  unmarked clip is cut off only at the latest step that fits in a WAV file. A marked one leaves room
-  for its markers, but how much they need, and that it's cut no earlier than it has to be, are only
-  tested.
+  unmarked clip is cut off only at the last half millisecond that fits in a WAV file. A marked one
+  leaves room for its markers. How much room they need, and that it's cut no earlier than it has to
+  be, are only tested.
 - Its count of resets covers its first moment, and everything up to but not including its last.
 - In a marked clip, each start, reset and press gets one marker on its own sample, in order and with
   the right number or button. There are no other markers.
 
-**Safety**
-- Playing the toy can't panic. That doesn't cover reading the tune, mixing, the log, finding a clip
-  or the file.
-- The sound is saved only after the system has said that the output isn't the tune's file.
+**Two accidents are ruled out.**
+- Simulating the toy never stops the program with an internal error, such as a number that's too
+  large. That doesn't cover reading the tune, making the samples, printing the log, finding a clip
+  or writing the file.
+- The sound is saved only after the operating system has said that the output isn't the tune's file.
 
 ## What's only tested
-- That the toy behaves as a separate, plain model of it does, and that the printed log has that
-  model's numbers.
-- The sound: tuning, tempo, that pitch follows the voltage, and that a soft note doesn't click when
-  it's cut off. The fast mixer is compared, sample for sample, with a plain one. That the speaker and
-  the motor together never clip is checked at run time.
-- The chip's, battery's, capacitor's and motor's curves. Those were chosen for their sound, and
-  weren't measured from a real toy.
-- Reading tunes, options and places, how long a press is held, and the WAV file's format.
-- That a precharge in range is refused only if the battery can't pay for it.
-- That a clip's file has just the samples that the whole recording has at those times.
-- That several cores write the same file as one does, that its holes stand only for silence, and
-  that it's saved whole or not at all, even if a signal stops it.
-- That each line of the log is printed within about a second of being worked out, even if no other
+Tests try the following on chosen and random examples, but nothing proves them for every case.
+
+- The toy behaves as a separate, simpler simulation of it does, and the printed log has that
+  simulation's numbers.
+- Notes are in tune and in time, their pitch follows the voltage, and a soft note doesn't click when
+  it's cut off. The samples match those of a slow, simple way of making them, and the speaker and
+  the motor together don't clip, which is also checked as the program runs.
+- The chip, battery, capacitor and motor follow their intended curves. Those were chosen for their
+  sound, and weren't measured from a real toy.
+- Tunes, options and places are read correctly, a press is held for the right time, and the WAV file
+  has the right format.
+- A precharge that's in range is refused only if the battery can't pay for it.
+- A clip's file has just the samples that the whole recording has at those times.
+- Several cores write the same file as one does, and its holes stand only for silence.
+- The file is saved whole or not at all, even if a signal such as Ctrl-C stops the program.
+- Each line of the log is printed within about a second of being worked out, even if no other
   follows it for long, or the disk hangs.
-- That the shortcuts are really used, and that two toys on a button cell render in seconds: the
-  carousel, and that idle loop for as long as a WAV file holds.
+- The shortcuts for speed are really used, and two toys on a button cell render in seconds. They are
+  the carousel, and the idle loop under [Speed](#speed) for as long as a WAV file holds.
 
 ## The code
 src/toy.stet steps the circuit every half millisecond, and is the place to start reading.
 src/stretches.stet and src/feed.stet have the faster loops, and src/playback.stet runs the toy to
-the end. In src/recording.stet, one core plays ahead for the log (src/report.stet), while others
-play its sections again, mix them (src/mixer.stet) and write them (src/pieces.stet and
-src/drafts.stet).
+the end. src/units.stet has the units, and converts the options into them.
+
+src/main.stet reads the options, and src/saving.stet saves what they ask for. In src/recording.stet,
+one core plays ahead for the log (src/report.stet), while others play its sections again, mix them
+(src/mixer.stet) and write them (src/pieces.stet and src/drafts.stet).
 
 For a clip, the log comes first, and finds its places (src/places.stet). Then src/clips.stet plays the
 toy again (src/replays.stet), to see how much fits and to make the markers.
 
 src/model.stet says what a whole run means, for the claims, and src/proofs/ has their lemmas.
 
+Each module's tests are beside it, and share src/example_toys.tests and src/wav_reader.tests.
+src/end_to_end/ tests the whole command, with a file for each subject, and the scripts in test/ try
+the built program. `stet prove --thorough` and `stet test --thorough --scripts` check everything.
+
 All of the arithmetic is exact, so the same arguments always give the same file, on any number of
 cores. A change to how the toy behaves has to be made in the step, the faster loops and the plain
-model (src/plain.tests), and changes the checksums in test/same_output.sh. `stet prove` fails until
-the step and the loops agree.
+model (src/plain.tests), and changes the logs in src/end_to_end/logs/ and the checksums in
+test/same_output.sh. `stet prove` fails until the step and the loops agree.
