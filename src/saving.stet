@@ -50,7 +50,9 @@ pub fn save_clip(playback: Playback, request: ClipRequest, wav_file: Path) -> Bo
   clip.is_cut_off
 }
 
-// Saves the sound, prints whatever the log still lacks, and returns how many steps were saved.
+// Saves the sound, prints whatever the log still lacks, and returns how many steps were saved. The
+// reporter is of the subject's own run. It hasn't begun for a whole one, and has finished for a
+// clip.
 //
 // The usual way is a draft, which several cores can write at once. But a draft can't follow a
 // symbolic link, so there's a second, slower way for links. That's also the one that says what's
