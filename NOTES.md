@@ -30,8 +30,7 @@
 
 ## Other rules
 ### Power
-- The sound begins as the battery goes in. Without `--precharge` the capacitor is empty then, so the
-  first note swoops up.
+- Without `--precharge` the capacitor begins empty, so the first note swoops up.
 - A precharge may take all of the battery's charge. The log's "at the start" is what the battery held
   before giving it.
 - The battery feeds the capacitor before the voltage is first measured, as in any other step. So a
